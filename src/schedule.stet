@@ -1,0 +1,89 @@
+// Recording schedules, and how many positions they take between them. Times are in seconds.
+import time { Date }
+import ./season { Season }
+
+pub const seconds_per_day = 86_400
+
+pub type Interval = Int where it >= 1
+pub type SecondOfDay = Int where 0 <= it < seconds_per_day
+pub type DailyCount = Int where 0 <= it <= seconds_per_day
+
+// Asks for a position at `starting` on the season's first day, and then every `interval`.
+pub data Schedule { name: Text, interval: Interval, season: Season, starting: SecondOfDay }
+
+// A schedule as one day sees it. `first` counts from that day's midnight, so it's negative if the
+// season began on an earlier day.
+data Cycle { first: Int, interval: Interval }
+
+fn Schedule.cycle_on(self, start: Date, date: Date) -> Cycle? {
+  days = try @season.days_elapsed(start, date)
+  Cycle { first: @starting - days * seconds_per_day, interval: @interval }
+}
+
+spec fn Cycle.asks(self, second: Int) -> Bool {
+  second >= @first and (second - @first) % @interval == 0
+}
+
+// Returns how long after `second` the cycle next asks for a position, which is 0 if it does then.
+fn Cycle.wait_from(self, second: Int) -> Int {
+  claim result >= 0 and @asks(second + result)
+  claim every skipped in second..second + result { not @asks(skipped) }
+
+  if second <= @first { return @first - second }
+  since_last = (second - @first) % @interval
+  if since_last == 0 { 0 } else { @interval - since_last }
+}
+
+spec fn is_asked_for(cycles: [Cycle], second: Int) -> Bool {
+  any cycle in cycles { cycle.asks(second) }
+}
+
+// Returns the first second from `from` on that any cycle asks for, or the end of the day.
+fn next_position(cycles: [Cycle], from: DailyCount) -> DailyCount {
+  claim result >= from
+  claim result == seconds_per_day or is_asked_for(cycles, result)
+  claim every skipped in from..result { not is_asked_for(cycles, skipped) }
+
+  var wait = seconds_per_day - from
+  for cycle in cycles { wait = min(wait, cycle.wait_from(from)) }
+  from + wait
+}
+
+spec fn asked_before(cycles: [Cycle], end: Int) -> Int {
+  range_list(0, end).count(second => is_asked_for(cycles, second))
+}
+
+fn count_merged(cycles: [Cycle]) -> DailyCount {
+  claim result == asked_before(cycles, seconds_per_day)
+
+  var count = 0, second = next_position(cycles, 0)
+  while second < seconds_per_day {
+    invariant 0 <= count <= second <= seconds_per_day and count == asked_before(cycles, second)
+    invariant second == seconds_per_day or is_asked_for(cycles, second)
+
+    count += 1
+    second = next_position(cycles, second + 1)
+  }
+
+  count
+}
+
+pub spec fn Schedule.asks(self, start: Date, date: Date, second: Int) -> Bool {
+  days = @season.days_elapsed(start, date) else return false
+  since_first = days * seconds_per_day + second - @starting
+  since_first >= 0 and since_first % @interval == 0
+}
+
+// The number of seconds in a day at which at least one schedule asks for a position.
+pub spec fn instants_asked_for(schedules: [Schedule], start: Date, date: Date) -> Int {
+  range_list(0, seconds_per_day)
+    .count(second => any schedule in schedules { schedule.asks(start, date, second) })
+}
+
+// Returns how many positions are taken on `date` by a collar whose first day is `start`.
+pub fn positions_on(schedules: [Schedule], start: Date, date: Date) -> DailyCount {
+  // No instant is missed, and none is counted twice.
+  claim result == instants_asked_for(schedules, start, date)
+
+  count_merged(schedules.filter_map(schedule => schedule.cycle_on(start, date)))
+}
