@@ -1,10 +1,4 @@
-import ./helpers { date }
-
-const hour = 3600
-
-fn repeating(interval: Interval, starting: SecondOfDay = 0, season: Season = :always) -> Schedule {
-  Schedule { name: "test", interval, season, starting }
-}
+import ./helpers { date, hour, repeating }
 
 // The positions on each day from the collar's first, which is 2027-03-01.
 fn daily(schedules: [Schedule], last: Str) -> List<Int> {

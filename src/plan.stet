@@ -1,0 +1,21 @@
+// All that the researchers say about one collar.
+import time { Date }
+import ./schedule { Schedule }
+import ./units { Charge, Percent }
+
+pub type BatchSize = Int where it >= 1
+
+pub data Plan {
+  start: Date,  // the collar runs from midnight at the start of this day
+  capacity: Charge,
+  reserve: Charge,
+  daily_draw: Charge,  // what a day costs with no position or transmission
+  position: Charge,
+  transmission: Charge,
+  batch_size: BatchSize,  // the positions that make up one transmission
+  release: Charge,        // what it costs to drop off
+  cold: [Percent; 12],    // each month's penalty, from January
+  schedules: List<Schedule>,
+}
+
+pub fn Plan.penalty_in(self, month: time.Month) -> Percent { @cold[month - 1] }
