@@ -1,0 +1,98 @@
+// Chooses the day on which the collar drops off.
+import time { Date }
+import ./plan { Plan }
+import ./projection {
+  Day, calendar_end, cost_in_month, is_in_service, left_after, positions_through,
+  transmissions_through, project, with_penalty,
+}
+import ./units { Charge }
+
+// `days` runs from the collar's first day to `date`. `cost` is that of dropping off, and `left` is
+// the charge after it.
+pub data Release { date: Date, cost: Charge, left: Charge, days: List<Day> }
+
+// The charge that's left if the collar runs for the whole of a day, and then drops off.
+spec fn left_if_released(plan: Plan, day: Int) -> Int {
+  if not is_in_service(plan, day) { return plan.capacity }
+  left_after(plan, day) - cost_in_month(plan, Date.from_day_number(day).month, plan.release)
+}
+
+spec fn is_safe(plan: Plan, day: Int) -> Bool {
+  is_in_service(plan, day) and left_if_released(plan, day) >= plan.reserve
+}
+
+proof fn battery_never_recovers(plan: Plan, day: Int, later: Int) {
+  require plan.start.day_number() <= day <= later <= calendar_end
+  decreases later - day
+  claim left_after(plan, later) <= left_after(plan, day)
+
+  if day < later { battery_never_recovers(plan, day, later - 1) }
+}
+
+// Returns none if the collar can't even run for its first day and drop off.
+pub fn latest_safe(plan: Plan) -> Release? {
+  spec first = plan.start.day_number()
+  claim if result is some(release) {
+    last = first + release.days.size - 1
+    is_safe(plan, last)
+      and release.date == Date.from_day_number(last)
+      and release.left == left_if_released(plan, last)
+      and release.cost == left_after(plan, last) - release.left
+      and (every at, day in release.days {
+        day.is_projected(plan, first + at) and day.left >= plan.reserve
+      })
+      and every later in last + 1..=calendar_end { not is_safe(plan, later) }
+  }
+
+  claim if result is none {
+    every day in first..=calendar_end { not is_safe(plan, day) }
+  }
+
+  // Dropping off costs more in the cold, so a safe day can follow an unsafe one. That's why this
+  // works back from the end, and doesn't stop at the first day that's unsafe.
+  var days = project(plan)
+  prove every later in first + days.size..=calendar_end { not is_safe(plan, later) } by {
+    battery_never_recovers(plan, first + days.size, later)
+  }
+
+  while days.last() is some(day) {
+    invariant every at, earlier in days {
+      earlier.is_projected(plan, first + at) and earlier.left >= plan.reserve
+    }
+
+    invariant every later in first + days.size..=calendar_end { not is_safe(plan, later) }
+
+    cost = with_penalty(plan, day.date.month, plan.release)
+    if cost <= day.left - plan.reserve {
+      return Release { date: day.date, cost: Int(cost), left: day.left - Int(cost), days }
+    }
+
+    _ = days.pop()
+  }
+
+  none
+}
+
+// The harm, put without the day-by-day rules: by a safe date, all that the collar has been asked to
+// do fits in the battery with the reserve to spare.
+pub proof fn a_safe_date_is_paid_for(plan: Plan, day: Int) {
+  require is_safe(plan, day)
+  claim bare_cost_through(plan, day) + plan.release + plan.reserve <= plan.capacity
+
+  nothing_is_free(plan, day)
+}
+
+spec fn bare_cost_through(plan: Plan, day: Int) -> Int {
+  positions = positions_through(plan, day)
+  (day - plan.start.day_number() + 1) * plan.daily_draw
+    + positions * plan.position
+    + positions / plan.batch_size * plan.transmission
+}
+
+proof fn nothing_is_free(plan: Plan, day: Int) {
+  require plan.start.day_number() - 1 <= day <= calendar_end
+  decreases day - plan.start.day_number() + 1
+  claim left_after(plan, day) <= plan.capacity - bare_cost_through(plan, day)
+
+  if is_in_service(plan, day) { nothing_is_free(plan, day - 1) }
+}
