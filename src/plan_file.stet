@@ -1,0 +1,150 @@
+// Reads a plan from its text, which has one setting on each line. README.md describes them.
+import arrays
+import time { Date }
+import ./plan { BatchSize, Plan }
+import ./schedule { Schedule }
+import ./schedule_line { read_schedule }
+import ./units { Charge, Percent, one_day, percent_of }
+import ./words { Mistake, Quantity, Words, checked_charge }
+
+// `line` is none if the mistake is that a line is missing.
+pub data InvalidPlan { line: Int?, message: Text }
+
+type Setting = start | battery | reserve | draw | position | transmit | release | cold | schedule
+
+type Draft {
+  start: Date? = none,
+  capacity: Charge? = none,
+  reserve: Quantity? = none,
+  daily_draw: Charge? = none,
+  position: Charge? = none,
+  transmit: (Charge, BatchSize)? = none,
+  release: Charge? = none,
+  cold: [Percent?; 12] = [none; 12],
+  schedules: List<Schedule> = [],
+}
+
+pub fn parse(text: Str) -> Plan {
+  var draft = Draft {}
+  for index, line in text.trim_prefix("\u{feff}").lines() {
+    draft.add_line(line) catch mistake {
+      fail InvalidPlan { line: index + 1, message: mistake.message }
+    }
+  }
+
+  draft.finish() catch mistake { fail InvalidPlan { line: none, message: mistake.message } }
+}
+
+fn Draft.add_line(edit self, line: Str) {
+  var words = Words(line)
+  if words.is_finished() { return }
+
+  setting = words.accept_as(word => Setting.from_name(word))
+    else fail words.expected("a setting ({Setting.all.map(known => known.name).join(", ")})")
+  match setting {
+    :start => set_once(edit @start, words.date(), "the start")
+    :battery => set_once(edit @capacity, words.quantity([:charge]).amount, "the battery")
+    :reserve => set_once(edit @reserve, words.quantity([:charge, :percentage]), "the reserve")
+    :draw => @add_draw(read_daily_draw(edit words))
+    :position => set_once(edit @position, words.cost(), "the cost of a position")
+    :transmit => set_once(edit @transmit, read_transmit(edit words), "the cost of a transmission")
+    :release => set_once(edit @release, words.cost(), "the cost of the release")
+    :cold => @read_cold(edit words)
+    :schedule => @schedules.push(read_schedule(edit words))
+  }
+
+  words.finish()
+}
+
+fn set_once<T>(edit slot: T?, take value: T, what: Str) {
+  if slot is not none { fail Mistake { message: "{what} is given twice" } }
+  slot = value
+}
+
+// Reads "45 uA", "12 mA for 30 min a day" or "6 mAh a day".
+fn read_daily_draw(edit words: Words) -> Charge {
+  first = words.quantity([:current, :charge])
+  if first.dimension is :current and words.is_finished() {
+    return checked_charge(first.amount, one_day)
+  }
+
+  var charge = first.amount
+  if first.dimension is :current {
+    words.keyword("for")
+    duration = words.quantity([:time]).amount
+    if duration > one_day { fail Mistake { message: "a day has only 24 h" } }
+    charge = checked_charge(first.amount, duration)
+  }
+
+  words.keyword("a")
+  words.keyword("day")
+  charge
+}
+
+fn Draft.add_draw(edit self, charge: Charge) {
+  @daily_draw = charge.checked_add(@daily_draw else 0)
+    else fail Mistake { message: "the draws add up to too large a charge" }
+}
+
+// Reads "350 mA for 20 s after 8 positions".
+fn read_transmit(edit words: Words) -> (Charge, BatchSize) {
+  cost = words.cost()
+  words.keyword("after")
+  batch_size = words.accept_as(word => BatchSize.of(try word.parse_digits(10)))
+    else fail words.expected("a number of positions, from 1 up")
+  if not words.accept("position") { words.keyword("positions") }
+  (cost, batch_size)
+}
+
+// Reads "Nov 10%" or "Dec to Feb 25%".
+fn Draft.read_cold(edit self, edit words: Words) {
+  first = words.month()
+  last = if words.accept("to") { words.month() } else { first }
+  penalty = Percent(words.quantity([:percentage]).amount)
+  for months_on in 0..=(last - first).floor_mod(12) {
+    index = (first - 1 + months_on) % 12
+    set_once(edit @cold[index], penalty, "the penalty for {time.month_names[index]}")
+  }
+}
+
+// A missing cost would make the battery look better than it is, so none of these has a default.
+fn missing(setting: Setting) -> Mistake {
+  Mistake { message: "the plan has no \"{setting.name}\" line" }
+}
+
+fn Draft.finish(self) -> Plan {
+  start = @start else fail missing(:start)
+  capacity = @capacity else fail missing(:battery)
+  reserve = reserve_charge(@reserve else fail missing(:reserve), capacity)
+  daily_draw = @daily_draw else fail missing(:draw)
+  position = @position else fail missing(:position)
+  (transmission, batch_size) = @transmit else fail missing(:transmit)
+  if @schedules.is_empty() { fail missing(:schedule) }
+
+  Plan {
+    start,
+    capacity,
+    reserve,
+    daily_draw,
+    position,
+    transmission,
+    batch_size,
+    release: @release else 0,
+    cold: arrays.map(@cold, penalty => penalty else 0),
+    schedules: @schedules,
+  }
+}
+
+fn reserve_charge(reserve: Quantity, capacity: Charge) -> Charge {
+  charge = if reserve.dimension is :percentage {
+    percent_of(capacity, Percent(reserve.amount))
+  } else {
+    i128(reserve.amount)
+  }
+
+  if charge > capacity {
+    fail Mistake { message: "the reserve is more than the battery holds" }
+  }
+
+  Int(charge)
+}

@@ -1,0 +1,93 @@
+import ./helpers { date, hour, repeating }
+import ./units { one_mah }
+
+const required_lines: List<Text> = [
+  "start 2027-02-10",
+  "battery 19 Ah",
+  "reserve 15%",
+  "draw 250 uA",
+  "position 32 mA for 45 s",
+  "transmit 360 mA for 20 s after 8 positions",
+  "schedule test every 4 h",
+]
+
+// Parses the required lines, but for the one that begins with `without`, and then `extra`.
+fn parse_with(extra: Str, without: Str = "#") -> Plan {
+  parse(required_lines.filter(line => not line.starts_with(without)).join("\n") + "\n" + extra)
+}
+
+fn complaint(extra: Str, without: Str = "#") -> (Int?, Text) {
+  _ = parse_with(extra, without) catch invalid { return (invalid.line, invalid.message) }
+  (none, "none")
+}
+
+test "every setting is read" {
+  expect parse_with("release 1 A for 3.6 s\ncold Dec to Feb 25%\ncold March 7.5 %") == Plan {
+    start: date("2027-02-10"),
+    capacity: 19_000 * one_mah,
+    reserve: 2850 * one_mah,
+    daily_draw: 6 * one_mah,
+    position: one_mah * 4 / 10,
+    transmission: 2 * one_mah,
+    batch_size: 8,
+    release: one_mah,
+    cold: [2500, 2500, 750, 0, 0, 0, 0, 0, 0, 0, 0, 2500],
+    schedules: [repeating(4 * hour)],
+  }
+}
+
+test "order, comments, blank lines and a Windows editor make no difference" {
+  text = "\u{feff}# Tik i Värmland\r\n\r\n" + required_lines.reversed().join("  # why\r\n \r\n")
+  expect parse(text) == parse_with("")
+}
+
+test "draws add up" {
+  extra = each(
+    "draw 125 uA",
+    "draw 6 mA for 30 min a day",
+    "draw 3 mAh a day",
+    "draw 125 uA for 1 d a day",
+  )
+  expect parse_with(extra).daily_draw == 9 * one_mah
+}
+
+test "the reserve is a charge, or a share of the battery" {
+  expect parse_with(each("reserve 1.9 Ah", "reserve 10 %"), "reserve").reserve == 1900 * one_mah
+  expect parse_with("reserve 100%", "reserve").reserve == 19_000 * one_mah
+  expect complaint(each("reserve 100.01%", "reserve 19001 mAh"), "reserve")
+    == (none, "the reserve is more than the battery holds")
+}
+
+test "each required line is missed" {
+  keyword = each(required_lines).cut(' ').0
+  expect complaint("", keyword) == (none, "the plan has no \"{keyword}\" line")
+}
+
+test "a setting that's given twice is refused" {
+  line = each(
+    "start 2027-02-10",
+    "battery 1 Ah",
+    "reserve 1%",
+    "position 1 C",
+    "transmit 1 C after 1 position",
+  )
+  (number, message) = complaint(line)
+  expect number == 8 and message.ends_with("is given twice")
+  expect complaint("release 1 C\nrelease 1 C") == (9, "the cost of the release is given twice")
+  expect complaint("cold Nov to Jan 5%\n\ncold Jan 9%")
+    == (10, "the penalty for January is given twice")
+}
+
+test "a mistake is reported with its line" {
+  settings = "start, battery, reserve, draw, position, transmit, release, cold, schedule"
+  expect complaint("shedule a every 1 h")
+    == (8, "expected a setting ({settings}), but found \"shedule\"")
+  expect complaint("cold Jan 5% Feb 5%") == (8, `expected the end of the line, but found "Feb"`)
+  expect complaint("cold Jan 5") == (8, "expected a unit (%), but found the end of the line")
+  expect complaint("draw 1 mAh") == (8, `expected "a", but found the end of the line`)
+  expect complaint("draw 1 mA for 25 h a day") == (8, "a day has only 24 h")
+  expect complaint("draw 100 A\ndraw 100 A") == (9, "the draws add up to too large a charge")
+  expect complaint("transmit 1 C after 0 positions", "transmit")
+    == (7, `expected a number of positions, from 1 up, but found "0"`)
+  expect complaint("battery 19 A", "battery").0 == 7
+}
