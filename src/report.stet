@@ -1,0 +1,50 @@
+// Writes the forecast for people to read.
+import decimal
+import unicode
+import ./months { Month, by_month }
+import ./plan { Plan }
+import ./release { Release }
+import ./units { Charge, one_mah }
+
+const shown_step = one_mah / 10
+
+// Charge that's left is rounded down, and charge that's used is rounded up, so that no figure looks
+// better than it is.
+fn mah_down(charge: Int) -> Text { decimal.text(charge.floor_div(shown_step), 1) }
+fn mah_up(charge: Int) -> Text { decimal.text(charge.ceil_div(shown_step), 1) }
+
+const headings: List<Text> = [
+  "Month", "Cold", "Positions", "Transmissions", "Used mAh", "Left mAh", "Over reserve mAh",
+]
+
+fn month_row(plan: Plan, month: Month) -> List<Text> {
+  penalty = plan.penalty_in(month.month.month)
+  [
+    "{month.month}",
+    if penalty == 0 { "-" } else { "+{decimal.text(penalty, 2).without_trailing_zeros()}%" },
+    "{month.positions}",
+    "{month.transmissions}",
+    mah_up(month.used),
+    mah_down(month.left),
+    mah_down(month.left - plan.reserve),
+  ]
+}
+
+pub fn forecast(plan: Plan, release: Release) -> Text {
+  months = by_month(release.days)
+  positions = months.sum(month => month.positions)
+  transmissions = months.sum(month => month.transmissions)
+  rows = [headings] + months.map(month => month_row(plan, month))
+  table_text = unicode.format_table(rows, [:left, :right, :right, :right, :right, :right, :right])
+
+  var text = "Battery: {mah_down(plan.capacity)} mAh on {plan.start}, with a reserve of {mah_down(plan.reserve)} mAh\n\n"
+  text.add("{table_text}\n")
+  text.add("Days: {release.days.size}\n")
+  text.add("Positions: {positions}, with {positions % plan.batch_size} not yet sent at release\n")
+  text.add("Transmissions: {transmissions}\n")
+  text.add(
+    "Dropping off: uses {mah_up(release.cost)} mAh, and leaves {mah_down(release.left)} mAh\n"
+  )
+  text.add("\nLatest safe release date: {release.date}\n")
+  text
+}
