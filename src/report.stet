@@ -1,9 +1,13 @@
 // Writes the forecast for people to read.
 import decimal
+import printf
+import time { Date }
 import unicode
 import ./months { Month, by_month }
 import ./plan { Plan }
+import ./projection { calendar_end }
 import ./release { Release }
+import ./schedule { Schedule }
 import ./units { Charge, one_mah }
 
 const shown_step = one_mah / 10
@@ -30,6 +34,35 @@ fn month_row(plan: Plan, month: Month) -> List<Text> {
   ]
 }
 
+// A study period that falls outside the collar's life may be a mistyped year, or a study that the
+// battery can't pay for.
+fn period_note(schedule: Schedule, start: Date, release_date: Date) -> Text? {
+  :once(first, last) = schedule.season else return none
+  name = printf.replace_control_chars(schedule.name)
+  if last < start {
+    return "schedule {name} ends on {last}, before the collar starts"
+  }
+
+  if first > release_date {
+    return "schedule {name} begins on {first}, after the release date"
+  }
+
+  if last > release_date {
+    return "schedule {name} is cut short, as it would run to {last}"
+  }
+
+  none
+}
+
+fn notes(plan: Plan, release_date: Date) -> List<Text> {
+  var found = plan.schedules.filter_map(schedule => period_note(schedule, plan.start, release_date))
+  if release_date.day_number() == calendar_end {
+    found.push("the calendar ends here, so the battery may last longer")
+  }
+
+  found
+}
+
 pub fn forecast(plan: Plan, release: Release) -> Text {
   months = by_month(release.days)
   positions = months.sum(month => month.positions)
@@ -46,5 +79,6 @@ pub fn forecast(plan: Plan, release: Release) -> Text {
     "Dropping off: uses {mah_up(release.cost)} mAh, and leaves {mah_down(release.left)} mAh\n"
   )
   text.add("\nLatest safe release date: {release.date}\n")
+  for note in notes(plan, release.date) { text.add("Note: {note}\n") }
   text
 }
