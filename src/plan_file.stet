@@ -1,5 +1,4 @@
 // Reads a plan from its text, which has one setting on each line. README.md describes them.
-import arrays
 import time { Date }
 import ./plan { BatchSize, Plan }
 import ./schedule { Schedule }
@@ -121,6 +120,9 @@ fn Draft.finish(self) -> Plan {
   (transmission, batch_size) = @transmit else fail missing(:transmit)
   if @schedules.is_empty() { fail missing(:schedule) }
 
+  var cold: [Percent; 12] = [0; 12]
+  for index, penalty in @cold { cold[index] = penalty else 0 }
+
   Plan {
     start,
     capacity,
@@ -130,7 +132,7 @@ fn Draft.finish(self) -> Plan {
     transmission,
     batch_size,
     release: @release else 0,
-    cold: arrays.map(@cold, penalty => penalty else 0),
+    cold,
     schedules: @schedules,
   }
 }
