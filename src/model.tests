@@ -17,7 +17,8 @@ type Span =
 
 data Recording { interval: HalfHours, starting: StartingHour, span: Span }
 
-// The draw and the battery keep every collar's life under two years.
+// The draw and the battery keep every collar's life under two years. Generated numbers lean toward
+// 0, so that stands for the largest battery.
 data Collar {
   start: DayOfYear,
   battery: Small,
@@ -32,7 +33,7 @@ data Collar {
   studies: [Recording?; 3],
 }
 
-fn Collar.battery_mah(self) -> Int { 30 * @battery + 1 }
+fn Collar.battery_mah(self) -> Int { 2100 - 35 * @battery }
 fn Collar.draw_microamps(self) -> Int { 125 + @draw }
 fn Collar.recordings(self) -> List<Recording> { [@usual] + @studies.filter_map(study => study) }
 
@@ -52,7 +53,7 @@ fn plan_text(collar: Collar) -> Text {
     reserve {collar.reserve}%
     draw 0.{collar.draw_microamps()} mA
     position {collar.position} mA for 0.25 min
-    transmit {collar.transmit} C after {collar.batch + 1} positions
+    transmit {10 * collar.transmit} mC after {collar.batch + 1} positions
     release {collar.release} mAh
 
     """
@@ -135,7 +136,7 @@ fn model(collar: Collar) -> List<Text>? {
       all_positions += 1
       unsent += 1
       if unsent == collar.batch + 1 {
-        drawn += collar.transmit * 1_000_000
+        drawn += collar.transmit * 10_000
         sent += 1
         all_sent += 1
         unsent = 0
@@ -178,15 +179,15 @@ test "the forecast matches a slow model" (collar: Collar) {
   expect program(collar) == model(collar)
 }
 
-// Generated collars tend to be short-lived, so this one sees two winters and a leap day.
+// This one is sure to see a season that runs over New Year, and a leap day.
 test "so does that of a long-lived collar, whenever it starts" {
   collar = Collar {
     start: each(0, 58, 200, 364),
-    battery: 60,
+    battery: 0,
     reserve: 1,
     draw: 0,
     position: 2,
-    transmit: 1,
+    transmit: 60,
     batch: 60,
     release: 9,
     cold: [5, 5, 2, 0, 0, 0, 0, 0, 0, 0, 1, 4],
