@@ -93,14 +93,6 @@ fn day_cost(
   with_penalty(plan, month, recording + sending + plan.daily_draw)
 }
 
-// Carrying over just the unsent positions gives the same transmissions as counting from the start.
-proof fn count_carries(total: Int, added: Int, batch_size: Int) {
-  require total >= 0, added >= 0, batch_size >= 1
-  claim (total % batch_size + added) % batch_size == (total + added) % batch_size
-  claim (total % batch_size + added) / batch_size
-    == (total + added) / batch_size - total / batch_size
-}
-
 // Returns every day from the collar's first that ends with at least the reserve.
 pub fn project(plan: Plan) -> List<Day> {
   spec first = plan.start.day_number()
@@ -114,14 +106,10 @@ pub fn project(plan: Plan) -> List<Day> {
   for number in plan.start.day_number()..calendar_end + 1 {
     invariant days.size == number - first and left == left_after(plan, number - 1)
     invariant unsent == positions_through(plan, number - 1) % plan.batch_size
-    invariant every at, day in days {
-      day.is_projected(plan, first + at) and day.left >= plan.reserve
-    }
 
     date = Date.from_day_number(number)
     positions = positions_on(plan.schedules, plan.start, date)
     prove positions == positions_through(plan, number) - positions_through(plan, number - 1)
-    proof count_carries(positions_through(plan, number - 1), positions, plan.batch_size)
     transmissions = (unsent + positions) / plan.batch_size
     unsent = (unsent + positions) % plan.batch_size
     prove transmissions

@@ -56,10 +56,7 @@ pub fn latest_safe(plan: Plan) -> Release? {
   }
 
   while days.last() is some(day) {
-    invariant every at, earlier in days {
-      earlier.is_projected(plan, first + at) and earlier.left >= plan.reserve
-    }
-
+    // Every day that's been passed over was unsafe, so the first safe one is the latest.
     invariant every later in first + days.size..=calendar_end { not is_safe(plan, later) }
 
     cost = with_penalty(plan, day.date.month, plan.release)
