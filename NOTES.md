@@ -14,3 +14,18 @@
 5. A quantity means the same in any unit, and no rounding makes the battery look better than it is.
 6. The months add up: every day to the release date is in one of them, with that month's cold penalty.
 7. A plan with a mistake or a missing line gets no forecast, and we're told where the mistake is.
+
+## Other rules
+- All dates and times are on the collar's own clock, which has no summer time.
+- The `draw` lines are charged all the time, so a position's or a transmission's cost comes on top of them.
+- The count toward a transmission starts at 0. A transmission is charged on the day of the position that sets it off. Positions that are still unsent at release cost no last transmission.
+- The drop-off pays its month's cold penalty too, so a date just before the recommended one may be unsafe, if it's in a colder month.
+- A charge that's exactly the reserve is safe.
+- A season that began before the collar's first day keeps its own rhythm. Only the positions from that day on are counted.
+- In a year with no Feb 29, a season that begins on it begins on Mar 1, and one that ends on it ends on Feb 28.
+- The time between a schedule's positions is a whole number of seconds.
+- A quantity is never rounded as it's read. One that's finer than 1 nA, 1 ms, 1 picocoulomb or 0.01% is refused, as is one that's too large to hold, such as a charge over about 2,562 Ah.
+- A reserve that's more than the battery is a mistake in the plan.
+- Charge is printed to 0.1 mAh. What's used is rounded up, and the rest down, so a column may not add up in its last digit.
+- A note follows the release date for each dated period that ends before the start, or that the release cuts short or comes before.
+- The calendar ends on 9999-12-31. A battery that outlasts it gets that date, and a note.
