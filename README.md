@@ -86,7 +86,7 @@ Write numbers with a decimal point, and no commas. NOTES.md has the finer rules,
 
 ## What's proved and what's tested
 These are proved for every plan, from the point where it has been read:
-- The release date leaves at least the reserve, after that whole day and the drop-off, and so does every day before it. No later date does, up to the end of the year 9999, and no date is given only if none is safe.
+- The release date leaves at least the reserve, after that whole day and the drop-off, and the charge is never below the reserve before then. No later date is safe, up to the end of the year 9999, and a date is always given if there is a safe one.
 - Even worked out in one sum without the cold, all the days, positions and transmissions to that date, the drop-off and the reserve fit in the battery.
 - A day's positions are exactly the instants that at least one schedule asks for, given the days on which each season runs. Working out those days is only tested.
 - The transmissions so far are always the positions so far divided by the set number, rounded down, so no count is lost at midnight or between seasons.
