@@ -3,7 +3,7 @@ import time { Date }
 import ./plan { BatchSize, Plan }
 import ./schedule { Schedule }
 import ./schedule_line { read_schedule }
-import ./units { Charge, Percent, one_day, percent_of }
+import ./units { Charge, Percent, hundred_percent, one_day, percent_of }
 import ./words { Mistake, Quantity, Words, checked_charge }
 
 // `line` is none if the mistake is that a line is missing.
@@ -106,12 +106,53 @@ fn Draft.read_cold(edit self, edit words: Words) {
   }
 }
 
+// The least whole charge that covers the reserve as it was written.
+spec fn reserve_asked_for(reserve: Quantity, capacity: Int) -> Int {
+  if reserve.dimension is :percentage {
+    (capacity * reserve.amount).ceil_div(hundred_percent)
+  } else {
+    reserve.amount
+  }
+}
+
+spec fn Draft.is_complete(self) -> Bool {
+  @start is not none
+    and @daily_draw is not none
+    and @position is not none
+    and @transmit is not none
+    and @schedules.size > 0
+    and @capacity is some(capacity)
+    and @reserve is some(reserve)
+    and reserve_asked_for(reserve, capacity) <= capacity
+}
+
 // A missing cost would make the battery look better than it is, so none of these has a default.
 fn missing(setting: Setting) -> Mistake {
   Mistake { message: "the plan has no \"{setting.name}\" line" }
 }
 
 fn Draft.finish(self) -> Plan {
+  // The plan has all that was read, just as it was read.
+  claim if succeeds {
+    @start == some(result.start)
+      and @capacity == some(result.capacity)
+      and @daily_draw == some(result.daily_draw)
+      and @position == some(result.position)
+      and @transmit == some((result.transmission, result.batch_size))
+      and result.release == (@release else 0)
+      and result.schedules == @schedules
+  }
+
+  claim if succeeds {
+    every month in 0..12 { result.cold[month] == (@cold[month] else 0) }
+  }
+
+  claim if succeeds {
+    @reserve is some(reserve) and result.reserve == reserve_asked_for(reserve, result.capacity)
+  }
+
+  claim succeeds == @is_complete()
+
   start = @start else fail missing(:start)
   capacity = @capacity else fail missing(:battery)
   reserve = reserve_charge(@reserve else fail missing(:reserve), capacity)

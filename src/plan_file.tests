@@ -58,6 +58,18 @@ test "the reserve is a charge, or a share of the battery" {
     == (none, "the reserve is more than the battery holds")
 }
 
+test "a share of the battery is taken of all of it, and rounded up" {
+  plan = required_lines.join("\n").replace("19 Ah", "1.099999999999 C")
+  expect parse(plan).reserve == 165_000_000_000
+  expect parse(plan.replace("15%", "100%")).reserve == 1_099_999_999_999
+}
+
+test "every schedule is kept, to the second and in order" {
+  extra = "schedule test every 1 s starting 23:59:59\nschedule test every 4 h"
+  expect parse_with(extra).schedules
+    == [repeating(4 * hour), repeating(1, 86_399), repeating(4 * hour)]
+}
+
 test "each required line is missed" {
   keyword = each(required_lines).cut(' ').0
   expect complaint("", keyword) == (none, "the plan has no \"{keyword}\" line")
