@@ -24,8 +24,36 @@ type Draft {
 }
 
 pub fn parse(text: Str) -> Plan {
+  // The lines are read in order, none is left out, and the first mistake is reported with its line.
+  spec lines = text.trim_prefix("\u{feff}").lines()
+  claim before Draft.add_line(_, line) {
+    lines.get(Draft.add_line.calls.size) == some(line) and not Draft.add_line failed _
+  }
+
+  claim if succeeds {
+    Draft.add_line.calls.size == lines.size and Draft.add_line never failed
+  }
+
+  claim if fails InvalidPlan(invalid) {
+    if Draft.add_line failed _ {
+      invalid.line is some(line) and line == Draft.add_line.calls.size
+    }
+  }
+
+  // Every schedule and every draw that's read is in the plan.
+  claim if succeeds {
+    every read_schedule returned schedule { result.schedules.has(schedule) }
+  }
+
+  claim if succeeds { result.schedules.size == read_schedule.calls.size }
+  claim if succeeds {
+    result.daily_draw == read_daily_draw.calls.sum(call => call.result else 0)
+  }
+
   var draft = Draft {}
   for index, line in text.trim_prefix("\u{feff}").lines() {
+    invariant (draft.daily_draw else 0) == read_daily_draw.calls.sum(call => call.result else 0)
+
     draft.add_line(line) catch mistake {
       fail InvalidPlan { line: index + 1, message: mistake.message }
     }
@@ -35,6 +63,8 @@ pub fn parse(text: Str) -> Plan {
 }
 
 fn Draft.add_line(edit self, line: Str) {
+  claim @keeps(old self)
+
   var words = Words(line)
   if words.is_finished() { return }
 
@@ -53,6 +83,20 @@ fn Draft.add_line(edit self, line: Str) {
   }
 
   words.finish()
+}
+
+spec fn Draft.keeps(self, earlier: Draft) -> Bool {
+  (earlier.start is none or @start == earlier.start)
+    and (earlier.capacity is none or @capacity == earlier.capacity)
+    and (earlier.reserve is none or @reserve == earlier.reserve)
+    and (earlier.position is none or @position == earlier.position)
+    and (earlier.transmit is none or @transmit == earlier.transmit)
+    and (earlier.release is none or @release == earlier.release)
+    and (@daily_draw else 0) >= (earlier.daily_draw else 0)
+    and earlier.schedules.is_prefix_of(@schedules)
+    and every month in 0..12 {
+      earlier.cold[month] is none or @cold[month] == earlier.cold[month]
+    }
 }
 
 fn set_once<T>(edit slot: T?, take value: T, what: Str) {
@@ -99,8 +143,35 @@ fn read_transmit(edit words: Words) -> (Charge, BatchSize) {
 fn Draft.read_cold(edit self, edit words: Words) {
   first = words.month()
   last = if words.accept("to") { words.month() } else { first }
-  penalty = Percent(words.quantity([:percentage]).amount)
-  for months_on in 0..=(last - first).floor_mod(12) {
+  @set_cold(first, last, Percent(words.quantity([:percentage]).amount))
+}
+
+spec fn is_between(month: Int, first: Int, last: Int) -> Bool {
+  if first <= last { first <= month <= last } else { month >= first or month <= last }
+}
+
+fn Draft.set_cold(edit self, first: time.Month, last: time.Month, penalty: Percent) {
+  // Just the months that are named get the penalty, and none loses one that it had.
+  claim if succeeds {
+    every month in 1..=12 {
+      @cold[month - 1]
+        == if is_between(month, first, last) { some(penalty) } else { (old @cold)[month - 1] }
+    }
+  }
+
+  claim every month in 0..12 {
+    (old @cold)[month] is none or @cold[month] == (old @cold)[month]
+  }
+
+  for months_on in 0..(last - first).floor_mod(12) + 1 {
+    invariant every month in 0..12 {
+      if (month + 1 - first).floor_mod(12) < months_on {
+        @cold[month] == some(penalty) and (old @cold)[month] is none
+      } else {
+        @cold[month] == (old @cold)[month]
+      }
+    }
+
     index = (first - 1 + months_on) % 12
     set_once(edit @cold[index], penalty, "the penalty for {time.month_names[index]}")
   }

@@ -90,6 +90,15 @@ test "a setting that's given twice is refused" {
     == (10, "the penalty for January is given twice")
 }
 
+test "the first mistake is the one that's reported, and blank lines and comments are counted" {
+  expect complaint("\r\n# a note\r\ncold Jan\r\ncold Feb").0 == 10
+}
+
+test "a penalty covers its months, over New Year too" {
+  expect parse_with("cold Jul to Jun 1%").cold == [100; 12]
+  expect parse_with("cold Dec to Dec 1%").cold == [0, 0, 0, 0, 0, 0, 0, 0, 0, 0, 0, 100]
+}
+
 test "a mistake is reported with its line" {
   settings = "start, battery, reserve, draw, position, transmit, release, cold, schedule"
   expect complaint("shedule a every 1 h")
