@@ -40,6 +40,9 @@ pub fn parse(text: Str) -> Plan {
     }
   }
 
+  // Any other refusal is for a line that's missing.
+  claim if fails { Draft.add_line failed _ or missing called }
+
   // Every schedule and every draw that's read is in the plan.
   claim if succeeds {
     every read_schedule returned schedule { result.schedules.has(schedule) }
@@ -53,6 +56,7 @@ pub fn parse(text: Str) -> Plan {
   var draft = Draft {}
   for index, line in text.trim_prefix("\u{feff}").lines() {
     invariant (draft.daily_draw else 0) == read_daily_draw.calls.sum(call => call.result else 0)
+    invariant draft.has_room_for_reserve()
 
     draft.add_line(line) catch mistake {
       fail InvalidPlan { line: index + 1, message: mistake.message }
@@ -83,6 +87,11 @@ fn Draft.add_line(edit self, line: Str) {
   }
 
   words.finish()
+
+  // This is checked as soon as both are known, so that the mistake has a line.
+  if @reserve is some(reserve) and @capacity is some(capacity) {
+    _ = reserve_charge(reserve, capacity)
+  }
 }
 
 spec fn Draft.keeps(self, earlier: Draft) -> Bool {
@@ -192,9 +201,14 @@ spec fn Draft.is_complete(self) -> Bool {
     and @position is not none
     and @transmit is not none
     and @schedules.size > 0
-    and @capacity is some(capacity)
-    and @reserve is some(reserve)
-    and reserve_asked_for(reserve, capacity) <= capacity
+    and @capacity is not none
+    and @reserve is not none
+}
+
+spec fn Draft.has_room_for_reserve(self) -> Bool {
+  reserve = @reserve else return true
+  capacity = @capacity else return true
+  reserve_asked_for(reserve, capacity) <= capacity
 }
 
 // A missing cost would make the battery look better than it is, so none of these has a default.
@@ -222,7 +236,7 @@ fn Draft.finish(self) -> Plan {
     @reserve is some(reserve) and result.reserve == reserve_asked_for(reserve, result.capacity)
   }
 
-  claim succeeds == @is_complete()
+  claim succeeds == (@is_complete() and @has_room_for_reserve())
 
   start = @start else fail missing(:start)
   capacity = @capacity else fail missing(:battery)

@@ -54,8 +54,12 @@ test "draws add up" {
 test "the reserve is a charge, or a share of the battery" {
   expect parse_with(each("reserve 1.9 Ah", "reserve 10 %"), "reserve").reserve == 1900 * one_mah
   expect parse_with("reserve 100%", "reserve").reserve == 19_000 * one_mah
-  expect complaint(each("reserve 100.01%", "reserve 19001 mAh"), "reserve")
-    == (none, "the reserve is more than the battery holds")
+}
+
+test "a reserve that's more than the battery is reported at the later of their lines" {
+  too_much = "the reserve is more than the battery holds"
+  expect complaint(each("reserve 100.01%", "reserve 19001 mAh"), "reserve") == (7, too_much)
+  expect parse("reserve 2 Ah\n\nbattery 1 Ah\ndraw 1 mA") fails InvalidPlan { line: some(3), .. }
 }
 
 test "a share of the battery is taken of all of it, and rounded up" {
