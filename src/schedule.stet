@@ -69,8 +69,8 @@ fn count_merged(cycles: [Cycle]) -> DailyCount {
 }
 
 pub spec fn Schedule.asks(self, start: Date, date: Date, second: Int) -> Bool {
-  days = @season.days_elapsed(start, date) else return false
-  since_first = days * seconds_per_day + second - @starting
+  began = @season.began(start, date) else return false
+  since_first = (date.day_number() - began) * seconds_per_day + second - @starting
   since_first >= 0 and since_first % @interval == 0
 }
 

@@ -8,12 +8,68 @@ pub data MonthDay { month: time.Month, day: time.Day }
 // Both ends are included. A yearly season whose last day is before its first runs over New Year.
 pub type Season = always | once(first: Date, last: Date) | yearly(first: MonthDay, last: MonthDay)
 
+// The spec functions say what a season means. They lay each run of it on the line of day numbers,
+// where the code compares months and days, and adds up the months' lengths.
+spec data Run { first: Int, last: Int }
+
+spec fn Run.has(self, day: Int) -> Bool { @first <= day <= @last }
+
+// The number of the day before a month's first.
+spec fn eve_of(year: Int, month: Int) -> Int {
+  time.day_number(year, month, 0) - time.day_number(1970, 1, 1)
+}
+
+// The run of a yearly season that begins in `year`. It's empty if it has only days that don't
+// exist.
+spec fn yearly_run(first: MonthDay, last: MonthDay, year: Int) -> Run {
+  is_over_new_year = (last.month, last.day) < (first.month, first.day)
+  last_year = if is_over_new_year { year + 1 } else { year }
+  Run {
+    first: eve_of(year, first.month) + min(first.day, time.month_length(year, first.month) + 1),
+    last: eve_of(last_year, last.month) + min(last.day, time.month_length(last_year, last.month)),
+  }
+}
+
+// The number of the day on which the season last began, or none if it isn't running on `date`.
+pub spec fn Season.began(self, start: Date, date: Date) -> Int? {
+  today = date.day_number()
+  run = match self {
+    :always => Run { first: start.day_number(), last: today }
+    :once(first, last) => Run { first: first.day_number(), last: last.day_number() }
+    :yearly(first, last) => {
+      this_year = yearly_run(first, last, date.year)
+      if this_year.has(today) { this_year } else { yearly_run(first, last, date.year - 1) }
+    }
+  }
+
+  if run.has(today) { run.first } else { none }
+}
+
+// A yearly season misses no day of any year's run.
+pub proof fn every_year_has_its_run(
+  first: MonthDay,
+  last: MonthDay,
+  year: Int,
+  start: Date,
+  date: Date,
+) {
+  require -1 <= year <= 9999
+  require yearly_run(first, last, year).has(date.day_number())
+  claim Season.yearly(first, last).began(start, date) is some(day)
+    and day == yearly_run(first, last, year).first
+}
+
 fn MonthDay.is_after(self, other: MonthDay) -> Bool {
   @month > other.month or (@month == other.month and @day > other.day)
 }
 
 // January 1 is day 1. The year is an Int, since a season of the year 0 may have begun before it.
 fn MonthDay.day_of_year(self, year: Int) -> Int {
+  claim if year >= -1 {
+    eve_of(year, 1) + result
+      == eve_of(year, @month) + min(@day, time.month_length(year, @month) + 1)
+  }
+
   var days = min(@day, time.days_in_month(year, @month) + 1)
   for month in 1..@month { days += time.days_in_month(year, month) }
   days
@@ -42,6 +98,11 @@ fn yearly_days_elapsed(first: MonthDay, last: MonthDay, date: Date) -> Int? {
 // Returns how many days before `date` the season last began, or none if it isn't running then.
 // `start` is the collar's first day.
 pub fn Season.days_elapsed(self, start: Date, date: Date) -> Int? {
+  claim (result is none) == (@began(start, date) is none)
+  claim if result is some(days) {
+    @began(start, date) is some(day) and days == date.day_number() - day
+  }
+
   match self {
     :always => if start <= date { time.days_between(start, date) } else { none }
     :once(first, last) => if first <= date <= last { time.days_between(first, date) } else { none }
