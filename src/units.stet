@@ -51,14 +51,43 @@ pub fn Unit.from_symbol(symbol: Str) -> Unit? {
   Unit.all.first_where(unit => unit.symbol == plain)
 }
 
+// A written number stands for `numerator(number) / denominator(number)`, so 12.50 is 1250 / 100.
+spec fn digits_of(number: [u8]) -> [u8] {
+  if number.find('.') is some(point) { number[..point] + number[point + 1..] } else { number }
+}
+
+spec fn numerator(number: [u8]) -> Int { value_of_digits(digits_of(number), 10) }
+
+spec fn denominator(number: [u8]) -> Int {
+  claim result >= 1
+
+  if number.find('.') is some(point) { big.power(10, number.size - point - 1) } else { 1 }
+}
+
+spec fn is_number(number: [u8]) -> Bool {
+  digits = digits_of(number)
+  1 <= digits.size <= big.max_decimal_digits and every digit in digits { '0' <= digit <= '9' }
+}
+
 // Converts a number of this unit, such as "1.5", to the base unit. It never rounds.
 pub fn Unit.to_base(self, number: Str) -> Int {
   claim if succeeds { 0 <= result <= @dimension.most }
+
+  // The amount is exactly the one that was written.
+  spec scaled = numerator(number) * @size
+  claim if succeeds { is_number(number) and result * denominator(number) == scaled }
+
+  // It's refused only for a reason that's true.
+  claim if fails :not_a_number { not is_number(number) }
+  claim if fails :too_fine { scaled % denominator(number) != 0 }
+  claim if fails :too_large { scaled > @dimension.most * denominator(number) }
 
   (whole, after_point) = number.cut('.')
   fraction = after_point else ""
   digits = big.Nat.parse_decimal(whole + fraction) else fail QuantityError.not_a_number
   scale = big.Nat.from_u64(10).pow(fraction.size)
+  prove digits.value() == numerator(number)
+  prove scale.value() == denominator(number)
   division = digits.mul(big.Nat.from_u64(@size)).div_rem(scale) else panic("a power of 10 isn't 0")
   if not division.remainder.is_zero() { fail QuantityError.too_fine }
 

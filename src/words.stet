@@ -47,6 +47,14 @@ const number_bytes = ascii_set("0123456789.,")
 
 // Reads a number and a unit of one of these dimensions, with or without a space between them.
 pub fn Words.quantity(edit self, dimensions: [Dimension]) -> Quantity {
+  // The amount is passed on just as it was converted, and is of a kind that was asked for.
+  claim if succeeds {
+    dimensions.has(result.dimension)
+      and any Unit.to_base(unit, _) returned amount {
+        result.amount == amount and result.dimension == unit.dimension
+      }
+  }
+
   symbols =
     Unit.all.filter(unit => dimensions.has(unit.dimension)).map(unit => unit.symbol).join(", ")
   word = @accept_as(next => if next.skip(0, number_bytes) > 0 { Text(next) } else { none })
