@@ -36,6 +36,20 @@ fn stop(failure: Failure, message: Str) -> u8 {
 }
 
 fn main() -> u8 {
+  // A forecast is only made of the plan that was read, with its latest safe release.
+  claim before report.forecast(shown, chosen) {
+    (any plan_file.parse(_) returned plan { plan == shown })
+      and any release.latest_safe(plan) returned found { plan == shown and found == some(chosen) }
+  }
+
+  // Once there's a forecast, an exit code of 0 means that it was printed whole, and nothing else.
+  claim every report.forecast(_, _) returned text {
+    if result == 0 { io.printed() == some(text.bytes) }
+  }
+
+  // A plan that's refused gets no forecast.
+  claim if plan_file.parse failed _ { result == 2 and report.forecast never called }
+
   options = cli.read<Options>("collar") catch e { return cli.report(e) }
   contents = io.reader_or_stdin(options.plan.path()).read_all() catch e {
     return stop(:bad_plan, "{e}")

@@ -17,11 +17,24 @@ const shown_step = one_mah / 10
 fn mah_down(charge: Int) -> Text { decimal.text(charge.floor_div(shown_step), 1) }
 fn mah_up(charge: Int) -> Text { decimal.text(charge.ceil_div(shown_step), 1) }
 
+// What those two have to print, in tenths of a milliampere-hour, each of which is 0.36 C.
+spec fn tenths_at_most(charge: Int) -> Int { charge.floor_div(360_000_000_000) }
+spec fn tenths_at_least(charge: Int) -> Int { -tenths_at_most(-charge) }
+
 const headings: List<Text> = [
   "Month", "Cold", "Positions", "Transmissions", "Used mAh", "Left mAh", "Over reserve mAh",
 ]
 
 fn month_row(plan: Plan, month: Month) -> List<Text> {
+  // Each figure is in its own column, and is rounded against the battery.
+  claim result.size == headings.size
+    and result[0] == "{month.month}"
+    and result[2] == "{month.positions}"
+    and result[3] == "{month.transmissions}"
+    and result[4] == decimal.text(tenths_at_least(month.used), 1)
+    and result[5] == decimal.text(tenths_at_most(month.left), 1)
+    and result[6] == decimal.text(tenths_at_most(month.left - plan.reserve), 1)
+
   penalty = plan.penalty_in(month.month.month)
   [
     "{month.month}",
@@ -54,7 +67,16 @@ fn period_note(schedule: Schedule, start: Date, release_date: Date) -> Text? {
   none
 }
 
+spec fn is_partly_missed(schedule: Schedule, start: Date, release_date: Date) -> Bool {
+  schedule.season is :once(first, last)
+    and (last < start or first > release_date or last > release_date)
+}
+
 fn notes(plan: Plan, release_date: Date) -> List<Text> {
+  claim result.size
+    == plan.schedules.count(schedule => is_partly_missed(schedule, plan.start, release_date))
+      + if release_date.day_number() == calendar_end { 1 } else { 0 }
+
   var found = plan.schedules.filter_map(schedule => period_note(schedule, plan.start, release_date))
   if release_date.day_number() == calendar_end {
     found.push("the calendar ends here, so the battery may last longer")
@@ -64,6 +86,28 @@ fn notes(plan: Plan, release_date: Date) -> List<Text> {
 }
 
 pub fn forecast(plan: Plan, release: Release) -> Text {
+  // It begins with the battery, and ends with the release date and then every note.
+  claim result.starts_with(
+    "Battery: {decimal.text(tenths_at_most(plan.capacity), 1)} mAh on {plan.start}, with a reserve of {decimal.text(tenths_at_most(plan.reserve), 1)} mAh\n"
+  )
+  claim result.contains(
+    "uses {decimal.text(tenths_at_least(release.cost), 1)} mAh, and leaves {decimal.text(tenths_at_most(release.left), 1)} mAh\n"
+  )
+  claim result.ends_with(
+    "\nLatest safe release date: {release.date}\n".bytes
+      + notes(plan, release.date).flat_map(note => "Note: {note}\n".bytes)
+  )
+
+  // Between them is a table with every month's row.
+  claim any unicode.format_table(_, _) returned table_text { result.contains(table_text) }
+  claim before unicode.format_table(rows, _) {
+    any by_month(days) returned months {
+      days == release.days
+        and rows.size == months.size + 1
+        and every at, month in months { rows[at + 1] == month_row(plan, month) }
+    }
+  }
+
   months = by_month(release.days)
   positions = months.sum(month => month.positions)
   transmissions = months.sum(month => month.transmissions)
@@ -71,7 +115,9 @@ pub fn forecast(plan: Plan, release: Release) -> Text {
   table_text = unicode.format_table(rows, [:left, :right, :right, :right, :right, :right, :right])
 
   var text = "Battery: {mah_down(plan.capacity)} mAh on {plan.start}, with a reserve of {mah_down(plan.reserve)} mAh\n\n"
+  spec table_at = text.size
   text.add("{table_text}\n")
+  prove appears_at(text, table_text, table_at)
   text.add("Days: {release.days.size}\n")
   text.add("Positions: {positions}, with {positions % plan.batch_size} not yet sent at release\n")
   text.add("Transmissions: {transmissions}\n")
@@ -79,6 +125,16 @@ pub fn forecast(plan: Plan, release: Release) -> Text {
     "Dropping off: uses {mah_up(release.cost)} mAh, and leaves {mah_down(release.left)} mAh\n"
   )
   text.add("\nLatest safe release date: {release.date}\n")
-  for note in notes(plan, release.date) { text.add("Note: {note}\n") }
+  spec above_notes = text
+  prove appears_at(above_notes, table_text, table_at)
+  remarks = notes(plan, release.date)
+  for done, note in remarks {
+    invariant text == above_notes.bytes + remarks[..done].flat_map(note => "Note: {note}\n".bytes)
+
+    text.add("Note: {note}\n")
+  }
+
+  prove appears_at(text, table_text, table_at)
+  prove text.contains(table_text)
   text
 }

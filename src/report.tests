@@ -22,6 +22,22 @@ test "a study period that the collar doesn't see out gets a note" {
     == "2027-03-10\nNote: schedule test begins on 2027-03-11, after the release date\n"
 }
 
+test "every note is printed, in the plan's order" {
+  ended = repeating(hour, season: :once(date("2027-01-01"), date("2027-01-02")))
+  plan = Plan {
+    ..idle_collar("9999-12-01"),
+    schedules: ["b", "a", "a"].map(name => Schedule { ..ended, name }),
+  }
+
+  expect ending(plan).lines() == [
+    "9999-12-31",
+    "Note: schedule b ends on 2027-01-02, before the collar starts",
+    "Note: schedule a ends on 2027-01-02, before the collar starts",
+    "Note: schedule a ends on 2027-01-02, before the collar starts",
+    "Note: the calendar ends here, so the battery may last longer",
+  ]
+}
+
 test "a schedule's name can't control the terminal" {
   var plan = with_study("2027-03-11", "2027-03-11")
   plan.schedules[0].name = "a\u{1b}[2J"
@@ -36,4 +52,19 @@ test "the end of the calendar gets a note" {
 test "no figure is rounded in the battery's favor" {
   expect (mah_down(one_mah - 1), mah_down(one_mah)) == ("0.9", "1.0")
   expect (mah_up(one_mah), mah_up(one_mah + 1)) == ("1.0", "1.1")
+}
+
+test "nor is any figure in a forecast" {
+  plan = Plan {
+    ..idle_collar("2027-03-01"),
+    capacity: 10 * one_mah - 1,
+    reserve: 2 * one_mah + 1,
+    daily_draw: 5 * one_mah + 1,
+    release: one_mah + 1,
+  }
+
+  lines = forecast(plan, latest_safe(plan) else panic("its first day is safe")).lines()
+  expect lines[0] == "Battery: 9.9 mAh on 2027-03-01, with a reserve of 2.0 mAh"
+  expect lines[3].words().list() == ["2027-03", "-", "0", "0", "5.1", "4.9", "2.9"]
+  expect lines[8] == "Dropping off: uses 1.1 mAh, and leaves 3.9 mAh"
 }
