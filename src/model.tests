@@ -1,97 +1,12 @@
 // Compares the whole forecast, from a plan's text to the printed lines, with a slow model. The
 // model lives through the collar's life a position at a time, and shares no code with the program.
 import time { Date }
+import ./collars {
+  Collar, DayOfYear, Edge, Recording, Span, calendar, exact_decimal, mah, plan_lines,
+}
 import ./plan_file
 import ./release
 import ./report
-
-type Small = Int where 0 <= it <= 60
-type DayOfYear = Int where 0 <= it <= 364
-type HalfHours = Int where 1 <= it <= 100
-type StartingHour = Int where 0 <= it <= 23
-type OddSeconds = Int where 0 <= it < 3600
-
-// Either end of a yearly season. A month with no day is written as just its name.
-type Edge = day(DayOfYear) | leap_day | month(time.Month)
-
-type Span = always | once(from: DayOfYear, length: DayOfYear) | yearly(from: Edge, to: Edge)
-
-// Schedules with no odd seconds often ask for the same instant.
-data Recording {
-  interval: HalfHours,
-  starting: StartingHour,
-  span: Span,
-  longer_by: OddSeconds? = none,
-  later_by: OddSeconds? = none,
-}
-
-fn Recording.seconds_apart(self) -> Int { 1800 * @interval + (@longer_by else 0) }
-fn Recording.first_second(self) -> Int { 3600 * @starting + (@later_by else 0) }
-
-// The draw and the battery keep every collar's life under two years. Generated numbers lean toward
-// 0, so that stands for the largest battery.
-data Collar {
-  start: DayOfYear,
-  battery: Small,
-  reserve: Small,
-  draw: Small,
-  position: Small,
-  transmit: Small,
-  batch: Small,
-  release: Small,
-  cold: [Small; 12],
-  usual: Recording,
-  studies: [Recording?; 3],
-}
-
-fn Collar.battery_mah(self) -> Int { 2100 - 35 * @battery }
-fn Collar.draw_microamps(self) -> Int { 125 + @draw }
-fn Collar.recordings(self) -> List<Recording> { [@usual] + @studies.filter_map(study => study) }
-
-// Day 0 is 2027-01-01, so the second year is a leap year.
-fn calendar(day: Int) -> Date {
-  Date { year: 2027, month: 1, day: 1 }.plus_days(day) else panic("the model stays near 2027")
-}
-
-fn edge_text(edge: Edge) -> Text {
-  match edge {
-    :day(day) => "{time.month_names[calendar(day).month - 1]} {calendar(day).day}"
-    :leap_day => "Feb 29"
-    :month(month) => time.month_names[month - 1]
-  }
-}
-
-fn clock_text(second: Int) -> Text {
-  minute = "{(second / 3600).zero_pad(2)}:{(second / 60 % 60).zero_pad(2)}"
-  if second % 60 == 0 { minute } else { "{minute}:{(second % 60).zero_pad(2)}" }
-}
-
-fn plan_text(collar: Collar) -> Text {
-  var text = """
-    start {calendar(collar.start)}
-    battery {collar.battery_mah()} mAh
-    reserve {collar.reserve}%
-    draw 0.{collar.draw_microamps()} mA
-    position {collar.position} mA for 0.25 min
-    transmit {10 * collar.transmit} mC after {collar.batch + 1} positions
-    release {collar.release} mAh
-
-    """
-  for index, penalty in collar.cold { text.add("cold {time.month_names[index]} {3 * penalty}%\n") }
-  for index, recording in collar.recordings() {
-    span = match recording.span {
-      :always => ""
-      :once(from, length) => "from {calendar(from)} to {calendar(from + length)}"
-      :yearly(from, to) => "from {edge_text(from)} to {edge_text(to)}"
-    }
-
-    text.add(
-      "schedule s{index} every {recording.seconds_apart()} s {span} starting {clock_text(recording.first_second())}\n"
-    )
-  }
-
-  text
-}
 
 // The first and last days of each run of a schedule.
 fn runs(collar: Collar, span: Span) -> List<(Int, Int)> {
@@ -166,8 +81,10 @@ fn notes(collar: Collar, release_day: Int) -> List<Text> {
   found
 }
 
-// The model counts in hundredths of a microampere-second, in which every penalty is exact.
-const mah = 360_000_000
+// A part of a picocoulomb costs a whole one.
+fn in_the_cold(charge: Int, penalty: Int) -> Int {
+  Int((i128(charge) * (10_000 + penalty) + 9999) / 10_000)
+}
 
 fn tenths(count: Int) -> Text { "{count / 10}.{count % 10}" }
 fn down(charge: Int) -> Text { tenths(charge * 10 / mah) }
@@ -176,14 +93,14 @@ fn up(charge: Int) -> Text { tenths((charge * 10).ceil_div(mah)) }
 // Returns the forecast's lines with single spaces, or none if no date is safe.
 fn model(collar: Collar) -> List<Text>? {
   asked = positions_by_day(collar)
-  reserve = collar.battery_mah() * mah * collar.reserve / 100
+  reserve = collar.reserve_charge()
   heading: List<Text> = [
-    "Battery: {down(collar.battery_mah() * mah)} mAh on {calendar(collar.start)}, with a reserve of {down(reserve)} mAh",
+    "Battery: {down(collar.capacity())} mAh on {calendar(collar.start)}, with a reserve of {down(reserve)} mAh",
     "",
     "Month Cold Positions Transmissions Used mAh Left mAh Over reserve mAh",
   ]
 
-  var left = collar.battery_mah() * mah, unsent = 0, all_positions = 0, all_sent = 0
+  var left = collar.capacity(), unsent = 0, all_positions = 0, all_sent = 0
   var rows = Map<Text, Text>(), positions = 0, sent = 0, used = 0
   var answer: List<Text>? = none, day = Int(collar.start)
   while left >= reserve {
@@ -194,29 +111,34 @@ fn model(collar: Collar) -> List<Text>? {
       used = 0
     }
 
-    penalty = 3 * collar.cold[today.month - 1]
+    penalty = collar.penalty(today.month)
 
-    var drawn = collar.draw_microamps() * 86_400
+    var drawn = collar.daily_draw()
     for _ in 0..(asked.get(day) else 0) {
-      drawn += collar.position * 15_000
+      drawn += collar.position_load().charge()
       positions += 1
       all_positions += 1
       unsent += 1
       if unsent == collar.batch + 1 {
-        drawn += collar.transmit * 10_000
+        drawn += collar.transmit_load().charge()
         sent += 1
         all_sent += 1
         unsent = 0
       }
     }
 
-    used += drawn * (100 + penalty)
-    left -= drawn * (100 + penalty)
-    cold = if penalty == 0 { "-" } else { "+{penalty}%" }
+    used += in_the_cold(drawn, penalty)
+    left -= in_the_cold(drawn, penalty)
+    cold = if penalty == 0 {
+      "-"
+    } else {
+      "+{exact_decimal(penalty, 100) else panic("hundredths end")}%"
+    }
+
     month = "{today.year}-{Int(today.month).zero_pad(2)}"
     rows[month] = "{month} {cold} {positions} {sent} {up(used)} {down(left)} {down(left - reserve)}"
 
-    drop_off = collar.release * 3_600_000 * (100 + penalty)
+    drop_off = in_the_cold(collar.release_load().charge(), penalty)
     if left - drop_off >= reserve {
       answer = heading
         + rows.values()
@@ -238,15 +160,15 @@ fn model(collar: Collar) -> List<Text>? {
   answer
 }
 
-fn program(collar: Collar) -> List<Text>? {
-  plan = plan_file.parse(plan_text(collar))
+fn program(collar: Collar, style: u32 = 0) -> List<Text>? {
+  plan = plan_file.parse(plan_lines(collar, style).join("\n"))
   text = report.forecast(plan, try release.latest_safe(plan))
   text.lines().map(line => line.words().list().join(" "))
 }
 
-test "the forecast matches a slow model" (collar: Collar) {
+test "the forecast matches a slow model, in any units" (collar: Collar, style: u32) {
   set_time_limit(120s)
-  expect program(collar) == model(collar)
+  expect program(collar, style) == model(collar)
 }
 
 // This one is sure to see a season that runs over New Year, and a leap day.

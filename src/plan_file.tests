@@ -1,3 +1,4 @@
+import ./collars { Collar, calendar, plan_lines }
 import ./helpers { date, hour, repeating }
 import ./units { one_mah }
 
@@ -115,4 +116,24 @@ test "a mistake is reported with its line" {
   expect complaint("transmit 1 C after 0 positions", "transmit")
     == (7, `expected a number of positions, from 1 up, but found "0"`)
   expect complaint("battery 19 A", "battery").0 == 7
+}
+
+// The forecast is printed to 0.1 mAh, which would hide a small error in any of these.
+test "every amount is read exactly, however it's written" (collar: Collar, style: u32) {
+  plan = parse(plan_lines(collar, style).join("\n"))
+  expect plan == Plan {
+    ..plan,
+    start: calendar(collar.start),
+    capacity: collar.capacity(),
+    reserve: collar.reserve_charge(),
+    daily_draw: collar.daily_draw(),
+    position: collar.position_load().charge(),
+    transmission: collar.transmit_load().charge(),
+    batch_size: collar.batch + 1,
+    release: collar.release_load().charge(),
+  }
+
+  for month in 1..=12 { expect plan.penalty_in(month) == collar.penalty(month) }
+  expect plan.schedules.map(schedule => (Int(schedule.interval), Int(schedule.starting)))
+    == collar.recordings().map(recording => (recording.seconds_apart(), recording.first_second()))
 }
