@@ -137,3 +137,24 @@ test "every amount is read exactly, however it's written" (collar: Collar, style
   expect plan.schedules.map(schedule => (Int(schedule.interval), Int(schedule.starting)))
     == collar.recordings().map(recording => (recording.seconds_apart(), recording.first_second()))
 }
+
+fn line_at_fault(lines: [Text], at: Int, replacement: Str) -> Int? {
+  var spoiled = copy lines
+  spoiled[at] = replacement
+  _ = parse(spoiled.join("\n")) catch invalid { return invalid.line }
+  none
+}
+
+test "a wrong word anywhere is reported with its line" (collar: Collar, style: u32, place: u8) {
+  lines = plan_lines(collar, style)
+  at = Int(place) % lines.size
+  expect line_at_fault(lines, at, "{lines[at]} ?") == at + 1
+
+  words = lines[at].words().map(word => Text(word))
+  for index, _ in words {
+    if words[0] == "schedule" and index == 1 { continue }  // Any word will do for a name.
+    var spoiled = copy words
+    spoiled[index].add("?")
+    expect line_at_fault(lines, at, spoiled.join(" ")) == at + 1
+  }
+}
