@@ -69,6 +69,12 @@ pub fn parse(text: Str) -> Plan {
 fn Draft.add_line(edit self, line: Str) {
   claim @keeps(old self)
 
+  if hides_a_line(line) {
+    fail Mistake {
+      message: "an unusual line break makes the next line part of this comment: type the break again",
+    }
+  }
+
   var words = Words(line)
   if words.is_finished() { return }
 
@@ -92,6 +98,15 @@ fn Draft.add_line(edit self, line: Str) {
   if @reserve is some(reserve) and @capacity is some(capacity) {
     _ = reserve_charge(reserve, capacity)
   }
+}
+
+// Some editors show these as line breaks, and pasted text may have them.
+const other_line_breaks: List<Text> = ["\r", "\u{b}", "\u{c}", "\u{85}", "\u{2028}", "\u{2029}"]
+
+// Whether the comment goes on past one of those. A schedule or a draw there would go unpaid.
+fn hides_a_line(line: Str) -> Bool {
+  comment = line.cut('#').1 else return false
+  other_line_breaks.any(mark => comment.cut_text(mark).1 is some(rest) and not rest.is_blank())
 }
 
 spec fn Draft.keeps(self, earlier: Draft) -> Bool {

@@ -42,6 +42,14 @@ test "order, comments, blank lines and a Windows editor make no difference" {
   expect parse(text) == parse_with("")
 }
 
+test "a comment can't swallow what looks like the next line" {
+  mark = each("\r", "\u{b}", "\u{c}", "\u{85}", "\u{2028}", "\u{2029}")
+  expect complaint("draw 1 mA # beacon{mark}schedule study every 1 h")
+    == (8, "an unusual line break makes the next line part of this comment: type the break again")
+  expect complaint("draw 1 mA{mark}schedule study every 1 h").0 == 8
+  expect parse_with("# nothing follows{mark} \r\n") == parse_with("")
+}
+
 test "draws add up" {
   extra = each(
     "draw 125 uA",
