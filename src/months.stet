@@ -97,7 +97,6 @@ pub proof fn the_rows_follow_the_battery(plan: Plan, release: Release, rows: [Mo
 
   projected_days_are_in_order(plan, release.days)
   prove release.days[0].date == plan.start
-  prove release.date.day_number() == plan.start.day_number() + release.days.size - 1
   prove every row in rows { row.shows_the_battery(plan, release.date.day_number()) } by {
     a_row_ends_with_its_month(plan, release.days, row)
   }

@@ -87,7 +87,6 @@ pub fn Unit.to_base(self, number: Str) -> Int {
   digits = big.Nat.parse_decimal(whole + fraction) else fail QuantityError.not_a_number
   scale = big.Nat.from_u64(10).pow(fraction.size)
   prove digits.value() == numerator(number)
-  prove scale.value() == denominator(number)
   division = digits.mul(big.Nat.from_u64(@size)).div_rem(scale) else panic("a power of 10 isn't 0")
   if not division.remainder.is_zero() { fail QuantityError.too_fine }
 

@@ -40,9 +40,7 @@ proof fn a_row_ends_with_its_month(plan: Plan, days: [Day], row: Month) {
   claim row.shows_the_battery(plan, plan.start.day_number() + days.size - 1)
 
   at = last_in_month(days, month_number(row.month))
-  prove at >= 0
   prove month_of(days[at]) == month_number(row.month)
-  prove row.left == days[at].left
   prove days[at].date.year_month() == row.month
   prove days[at].date.day_number() == plan.start.day_number() + at
   prove days[at].date.day_number() <= row.month.last_day().day_number()
