@@ -3,7 +3,7 @@ import time { Date }
 import ./plan { Plan }
 import ./projection {
   Day, calendar_end, cost_in_month, is_in_service, left_after, positions_through,
-  transmissions_through, project, with_penalty,
+  transmissions_through, project, used_on, with_penalty,
 }
 import ./units { Charge }
 
@@ -91,5 +91,17 @@ proof fn nothing_is_free(plan: Plan, day: Int) {
   decreases day - plan.start.day_number() + 1
   claim left_after(plan, day) <= plan.capacity - bare_cost_through(plan, day)
 
-  if is_in_service(plan, day) { nothing_is_free(plan, day - 1) }
+  if is_in_service(plan, day) {
+    nothing_is_free(plan, day - 1)
+
+    // A day costs at least what it adds to the bare total. Without this step, the search is long.
+    prove used_on(plan, day) >= bare_cost_through(plan, day) - bare_cost_through(plan, day - 1) by {
+      positions = positions_through(plan, day) - positions_through(plan, day - 1)
+      transmissions = transmissions_through(plan, day) - transmissions_through(plan, day - 1)
+      drawn = plan.daily_draw + positions * plan.position + transmissions * plan.transmission
+      prove bare_cost_through(plan, day) - bare_cost_through(plan, day - 1) == drawn
+      prove drawn >= 0
+      prove used_on(plan, day) >= drawn
+    }
+  }
 }
