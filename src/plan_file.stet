@@ -43,6 +43,11 @@ pub fn parse(text: Str) -> Plan {
   // Any other refusal is for a line that's missing.
   claim if fails { Draft.add_line failed _ or missing called }
 
+  // The plan is the finished draft, unchanged.
+  claim if succeeds {
+    any Draft.finish(_) returned finished { finished == result }
+  }
+
   // Every schedule and every draw that's read is in the plan.
   claim if succeeds {
     every read_schedule returned schedule { result.schedules.has(schedule) }
