@@ -27,6 +27,6 @@
 - A quantity is never rounded as it's read. One that's finer than 1 nA, 1 ms, 1 picocoulomb or 0.01% is refused, as is one that's too large to hold, such as a charge over about 2,562 Ah.
 - A reserve that's more than the battery is a mistake in the plan, and is reported at the later of those two lines.
 - A line ends with LF or CR LF. A comment that goes on past another kind of line break, such as a lone CR, is a mistake in the plan, since it could hide a setting.
-- Charge is printed to 0.1 mAh. What's used is rounded up, and the rest down, so a column may not add up in its last digit.
+- Charge is printed to 0.1 mAh. What's used is rounded up, and the rest down, so a column may not add up in its last digit. That goes for the reserve too, so that a safe charge is never printed as less than it.
 - A note follows the release date for each dated period that ends before the start, or that the release cuts short or comes before.
 - The calendar ends on 9999-12-31. A battery that outlasts it gets that date, and a note.

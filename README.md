@@ -85,14 +85,33 @@ Schedules add to each other, and those that ask for the same second share one po
 Write numbers with a decimal point, and no commas. NOTES.md has the finer rules, and the questions that the spec leaves open.
 
 ## What's proved and what's tested
-These are proved for every plan, from the point where it has been read:
-- The release date leaves at least the reserve, after that whole day and the drop-off, and the charge is never below the reserve before then. No later date is safe, up to the end of the year 9999, and a date is always given if there is a safe one.
+All that's called proved here holds for every input, in every run that finishes. Overflow is checked at run time, and would stop the program.
+
+**Reading the plan.** These are proved:
+- A number is converted exactly, given the size of its unit. It's refused only if it isn't a plain number of up to 5,000 digits, is too fine or is too large.
+- Every line is read, in order. The first one that's refused is reported by its number, and then there's no forecast. Nor is there one if a required setting is missing.
+- No line changes a setting that an earlier one gave. Every schedule that's read is in the plan, and the daily draw is the sum of all the draws that are read.
+- The finished plan has the other settings just as they were read. A reserve that's a percentage is that share of the whole battery, rounded up to a picocoulomb.
+
+What a line's words mean is only tested: the units' sizes, which word is which amount, date or time, which setting it goes to, and which lines are mistakes.
+
+**The forecast.** These are proved of the plan that was read:
+- The release date leaves at least the reserve, after that whole day and the drop-off, and the charge is never below the reserve before then. No later date is safe, up to the end of the year 9999, and a date is always found if there is a safe one.
 - Even worked out in one sum without the cold, all the days, positions and transmissions to that date, the drop-off and the reserve fit in the battery.
-- A day's positions are exactly the instants that at least one schedule asks for, given the days on which each season runs. Working out those days is only tested.
+- A season runs on just the days from its first to its last, over New Year and around Feb 29 too, and its cycle counts from the day on which it last began.
+- A day's positions are exactly the instants that at least one schedule asks for.
 - The transmissions so far are always the positions so far divided by the set number, rounded down, so no count is lost at midnight or between seasons.
 - Each day costs its draws, positions and transmissions, plus its month's penalty, rounded up to a picocoulomb.
-- The months' positions, transmissions and charge used add up to those of the days, before they're rounded for printing.
+- There's one row for each month from the start to the release, in order. It adds up just that month's days, and has the charge at the end of the month, or of the release date in the last row.
 
-These are only tested: reading the plan and converting its units, putting each day in the right month's row, and printing. Besides examples, the whole forecast is compared on generated plans with a slow model that shares no code with the program. Overflow is checked at run time.
+**Printing.** These are proved:
+- The forecast begins with the battery and the reserve, has every month's row and the drop-off, and ends with the release date and then all the notes.
+- Each charge is rounded to 0.1 mAh: up if it's used, and otherwise down.
+- There are as many notes as dated periods that end before the start or run past the release, and one more at the end of the calendar.
+- If a forecast is made and the exit code is 0, all of it was printed.
+
+Only tested are the Cold column, the totals of days, positions and transmissions under the table, the notes' wording, the messages, and the libraries that write out a figure and line up the table.
+
+**The tests.** Besides examples, they generate collars and write each one's plan in mixed units, forms and orders, with uneven amounts, times to the second and seasons that may begin or end on Feb 29. What's read is compared with what was written, to the picocoulomb. Every line of the forecast is compared with a slow model that shares none of the program's code. A word that's spoiled has to be reported with its line. The generated collars start in 2027 and last for up to two years, so other years and longer lives are tried only by examples.
 
 The forecast is only as good as the plan. It knows nothing of self-discharge, slow fixes under trees or repeated transmissions, unless you allow for them in the draws, the costs or the reserve.
