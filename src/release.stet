@@ -99,6 +99,8 @@ proof fn nothing_is_free(plan: Plan, day: Int) {
       positions = positions_through(plan, day) - positions_through(plan, day - 1)
       transmissions = transmissions_through(plan, day) - transmissions_through(plan, day - 1)
       drawn = plan.daily_draw + positions * plan.position + transmissions * plan.transmission
+
+      // The bare total grows by just what the day draws, and the cold can only add to that.
       prove bare_cost_through(plan, day) - bare_cost_through(plan, day - 1) == drawn
       prove drawn >= 0
       prove used_on(plan, day) >= drawn
