@@ -115,3 +115,5 @@ Only tested are the Cold column, the totals of days, positions and transmissions
 **The tests.** Besides examples, they generate collars and write each one's plan in mixed units, forms and orders, with uneven amounts, times to the second and seasons that may begin or end on Feb 29. What's read is compared with what was written, to the picocoulomb. Every line of the forecast is compared with a slow model that shares none of the program's code. A word that's spoiled has to be reported with its line. The generated collars start in 2027 and last for up to two years, so other years and longer lives are tried only by examples.
 
 The forecast is only as good as the plan. It knows nothing of self-discharge, slow fixes under trees or repeated transmissions, unless you allow for them in the draws, the costs or the reserve.
+
+A forecast takes about a second at most, even for a battery that lasts to the year 9999, since days that are alike are counted once. The exception is a collar that takes a position every few seconds for centuries, on cycles that hardly ever line up the same way, such as 1 s, 3601 s and 3607 s together. That can take an hour or so.

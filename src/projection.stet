@@ -1,7 +1,7 @@
 // Follows the battery a day at a time, until it reaches the reserve.
 import time { Date, DayNumber }
 import ./plan { Plan }
-import ./schedule { DailyCount, instants_asked_for, positions_on }
+import ./schedule { Counter, DailyCount, instants_asked_for }
 import ./units { Charge, hundred_percent, percent_of }
 
 pub const calendar_end = 2_932_896  // The number of 9999-12-31, which is the last Date.
@@ -102,13 +102,13 @@ pub fn project(plan: Plan) -> List<Day> {
 
   claim first + result.size > calendar_end or left_after(plan, first + result.size) < plan.reserve
 
-  var days = List<Day>(), left = plan.capacity, unsent = 0
+  var days = List<Day>(), left = plan.capacity, unsent = 0, counter = Counter()
   for number in plan.start.day_number()..calendar_end + 1 {
     invariant days.size == number - first and left == left_after(plan, number - 1)
     invariant unsent == positions_through(plan, number - 1) % plan.batch_size
 
     date = Date.from_day_number(number)
-    positions = positions_on(plan.schedules, plan.start, date)
+    positions = counter.positions_on(plan.schedules, plan.start, date)
     prove positions == positions_through(plan, number) - positions_through(plan, number - 1)
     transmissions = (unsent + positions) / plan.batch_size
     unsent = (unsent + positions) % plan.batch_size

@@ -11,13 +11,20 @@ pub type DailyCount = Int where 0 <= it <= seconds_per_day
 // Asks for a position at `starting` on the season's first day, and then every `interval`.
 pub data Schedule { name: Text, interval: Interval, season: Season, starting: SecondOfDay }
 
-// A schedule as one day sees it. `first` counts from that day's midnight, so it's negative if the
-// season began on an earlier day.
+// Asks for a position at `first`, which counts from one day's midnight, and then every `interval`.
 data Cycle { first: Int, interval: Interval }
 
+// The schedule as one day sees it, or none if it asks for nothing then. The cycle begins at that
+// day's first position, so days that are alike get equal cycles.
 fn Schedule.cycle_on(self, start: Date, date: Date) -> Cycle? {
+  claim every second in 0..seconds_per_day {
+    @asks(start, date, second) == (result is some(cycle) and cycle.asks(second))
+  }
+
   days = try @season.days_elapsed(start, date)
-  Cycle { first: @starting - days * seconds_per_day, interval: @interval }
+  whole_season = Cycle { first: @starting - days * seconds_per_day, interval: @interval }
+  first = whole_season.wait_from(0)
+  if first < seconds_per_day { Cycle { first, interval: @interval } } else { none }
 }
 
 spec fn Cycle.asks(self, second: Int) -> Bool {
@@ -80,10 +87,36 @@ pub spec fn instants_asked_for(schedules: [Schedule], start: Date, date: Date) -
     .count(second => any schedule in schedules { schedule.asks(start, date, second) })
 }
 
+// This bounds a Counter's memory. It can change how long a count takes, but never the count.
+const max_remembered_cycles = 1_000_000
+
+// Counting a day takes a step for each position, and most days are like an earlier one. So this
+// remembers the count for each day's cycles.
+pub type Counter { counts: Map<List<Cycle>, DailyCount> = Map() }
+  claim every cycles, count in @counts { count == asked_before(cycles, seconds_per_day) }
+
+pub fn Counter.new() -> Counter { Counter {} }
+
 // Returns how many positions are taken on `date` by a collar whose first day is `start`.
-pub fn positions_on(schedules: [Schedule], start: Date, date: Date) -> DailyCount {
+pub fn Counter.positions_on(
+  edit self,
+  schedules: [Schedule],
+  start: Date,
+  date: Date,
+) -> DailyCount {
   // No instant is missed, and none is counted twice.
   claim result == instants_asked_for(schedules, start, date)
 
-  count_merged(schedules.filter_map(schedule => schedule.cycle_on(start, date)))
+  cycles = schedules.filter_map(schedule => schedule.cycle_on(start, date))
+  prove every second in 0..seconds_per_day {
+    is_asked_for(cycles, second) == any schedule in schedules { schedule.asks(start, date, second) }
+  }
+
+  prove asked_before(cycles, seconds_per_day) == instants_asked_for(schedules, start, date)
+  if @counts.get(cycles) is some(count) { return count }
+
+  count = count_merged(cycles)
+  if @counts.size * cycles.size > max_remembered_cycles { @counts.clear() }
+  @counts[cycles] = count
+  count
 }

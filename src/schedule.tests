@@ -3,7 +3,8 @@ import ./helpers { date, hour, repeating }
 // The positions on each day from the collar's first, which is 2027-03-01.
 fn daily(schedules: [Schedule], last: Str) -> List<Int> {
   start = date("2027-03-01")
-  start.through(date(last)).map(day => Int(positions_on(schedules, start, day)))
+  var counter = Counter()
+  start.through(date(last)).map(day => Int(counter.positions_on(schedules, start, day)))
 }
 
 test "schedules that ask for the same instant cost one position" {
