@@ -36,6 +36,11 @@ fn stop(failure: Failure, message: Str) -> u8 {
 }
 
 fn main() -> u8 {
+  // The plan is made of the whole input.
+  claim before plan_file.parse(text) {
+    any io.Reader.read_all(_, _) returned contents { text == contents.utf8_lossy() }
+  }
+
   // A forecast is only made of the plan that was read, with its latest safe release.
   claim before report.forecast(shown, chosen) {
     (any plan_file.parse(_) returned plan { plan == shown })
@@ -47,8 +52,26 @@ fn main() -> u8 {
     if result == 0 { io.printed() == some(text.bytes) }
   }
 
-  // A plan that's refused gets no forecast.
+  // A plan that's accepted gets a forecast unless no date is safe, and only that exits with 1.
+  claim after plan_file.parse(_) returned plan {
+    any release.latest_safe(asked) returned found {
+      asked == plan and (result == 1) == (found is none)
+    }
+  }
+
+  claim after release.latest_safe(_) returned some(_) { report.forecast called }
+  claim if result == 1 { release.latest_safe returned none }
+
+  // Once the command line is accepted, only a forecast exits with 0.
+  claim if result == 0 { report.forecast called or cli.read<Options> failed _ }
+
+  // A plan that's refused gets no forecast, and the message names the line at fault.
   claim if plan_file.parse failed _ { result == 2 and report.forecast never called }
+  claim after plan_file.parse(_) failed invalid {
+    any stop(_, message) returned _ {
+      if invalid.line is some(line) { message.starts_with("line {line}: ") }
+    }
+  }
 
   options = cli.read<Options>("collar") catch e { return cli.report(e) }
   contents = io.reader_or_stdin(options.plan.path()).read_all() catch e {
