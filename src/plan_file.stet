@@ -43,6 +43,12 @@ pub fn parse(text: Str) -> Plan {
   // Any other refusal is for a line that's missing.
   claim if fails { Draft.add_line failed _ or missing called }
 
+  // Nothing but its lines changes the draft, and it ends with all that each of them put in it.
+  claim before Draft.add_line(so_far, _) { so_far.is_as_read() }
+  claim before Draft.finish(whole) {
+    whole.is_as_read() and every Draft.add_line(so_far, _) returned _ { whole.keeps(so_far) }
+  }
+
   // The plan is the finished draft, unchanged.
   claim if succeeds {
     any Draft.finish(_) returned finished { finished == result }
@@ -73,6 +79,13 @@ pub fn parse(text: Str) -> Plan {
 
 fn Draft.add_line(edit self, line: Str) {
   claim @keeps(old self)
+
+  // A line with any words is only accepted once it's been read to its end.
+  claim if succeeds {
+    any Words.new(text) returned words {
+      text == line and (words.is_finished() or Words.finish returned _)
+    }
+  }
 
   if hides_a_line(line) {
     fail Mistake {
@@ -112,6 +125,12 @@ const other_line_breaks: List<Text> = ["\r", "\u{b}", "\u{c}", "\u{85}", "\u{202
 fn hides_a_line(line: Str) -> Bool {
   comment = line.cut('#').1 else return false
   other_line_breaks.any(mark => comment.cut_text(mark).1 is some(rest) and not rest.is_blank())
+}
+
+// Whether it's just as a line left it, or is still empty if no line has been read.
+spec fn Draft.is_as_read(self) -> Bool {
+  (Draft.add_line never called and self == Draft {})
+    or any Draft.add_line(left, _) returned _ { self == left }
 }
 
 spec fn Draft.keeps(self, earlier: Draft) -> Bool {

@@ -6,6 +6,9 @@ import ./units { Charge, hundred_percent, percent_of }
 
 pub const calendar_end = 2_932_896  // The number of 9999-12-31, which is the last Date.
 
+// The claims look no further than that, so it mustn't leave out any date.
+claim every date: Date { date.day_number() <= calendar_end }
+
 // `left` is the charge at the end of the day.
 pub data Day {
   date: Date,
