@@ -89,8 +89,8 @@ All that's called proved here holds for every input, in every run that finishes.
 
 **Reading the plan.** These are proved:
 - A number is converted exactly, given the size of its unit. It's refused only if it isn't a plain number of up to 5,000 digits, is too fine or is too large.
-- Every line is read, in order. The first one that's refused is reported by its number, and then there's no forecast. Nor is there one if a required setting is missing.
-- No line changes a setting that an earlier one gave. Every schedule that's read is in the plan, and the daily draw is the sum of all the draws that are read.
+- Every line of the input is read, in order, and one with any words is either read to its end or refused. The first one that's refused is reported by its number, and then there's no forecast. Nor is there one if a required setting is missing.
+- Nothing but its lines goes into the plan, and no line changes a setting that an earlier one gave. Every schedule that's read is in the plan, and the daily draw is the sum of all the draws that are read.
 - The finished plan has the other settings just as they were read. A reserve that's a percentage is that share of the whole battery, rounded up to a picocoulomb.
 
 What a line's words mean is only tested: the units' sizes, which word is which amount, date or time, which setting it goes to, and which lines are mistakes.
@@ -104,16 +104,19 @@ What a line's words mean is only tested: the units' sizes, which word is which a
 - Each day costs its draws, positions and transmissions, plus its month's penalty, rounded up to a picocoulomb.
 - There's one row for each month from the start to the release, in order. It adds up just that month's days, and has the charge at the end of the month, or of the release date in the last row.
 
+Those claims take the length of a day, and what 100% is, from the same constants as the code. Their values are only tested.
+
 **Printing.** These are proved:
 - The forecast begins with the battery and the reserve, has every month's row and the drop-off, and ends with the release date and then all the notes.
 - Each charge is rounded to 0.1 mAh: up if it's used, and otherwise down.
 - There are as many notes as dated periods that end before the start or run past the release, and one more at the end of the calendar.
-- If a forecast is made and the exit code is 0, all of it was printed.
+- A plan that's accepted gets a forecast unless no date is safe, and only that gives the exit code 1.
+- Apart from `--help`, the exit code is 0 only if a forecast was made and all of it was printed.
 
-Only tested are the Cold column, the totals of days, positions and transmissions under the table, the notes' wording, the messages, and the libraries that write out a figure and line up the table.
+Only tested are the Cold column, the totals of days, positions and transmissions under the table, the wording of the notes and the messages, and the libraries that write out a figure and line up the table.
 
 **The tests.** Besides examples, they generate collars and write each one's plan in mixed units, forms and orders, with uneven amounts, times to the second and seasons that may begin or end on Feb 29. What's read is compared with what was written, to the picocoulomb. Every line of the forecast is compared with a slow model that shares none of the program's code. A word that's spoiled has to be reported with its line. The generated collars start in 2027 and last for up to two years, so other years and longer lives are tried only by examples.
 
 The forecast is only as good as the plan. It knows nothing of self-discharge, slow fixes under trees or repeated transmissions, unless you allow for them in the draws, the costs or the reserve.
 
-A forecast takes about a second at most, even for a battery that lasts to the year 9999, since days that are alike are counted once. The exception is a collar that takes a position every few seconds for centuries, on cycles that hardly ever line up the same way, such as 1 s, 3601 s and 3607 s together. That can take an hour or so.
+A forecast usually takes under a second, even for a battery that lasts to the year 9999, since days that are alike are counted once. That's only tested. It's still slow for a collar that takes a position every few seconds for centuries, on cycles that hardly ever line up the same way, such as 1 s, 3601 s and 3607 s together. That can take an hour or so.
