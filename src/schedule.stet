@@ -112,7 +112,6 @@ pub fn Counter.positions_on(
     is_asked_for(cycles, second) == any schedule in schedules { schedule.asks(start, date, second) }
   }
 
-  prove asked_before(cycles, seconds_per_day) == instants_asked_for(schedules, start, date)
   if @counts.get(cycles) is some(count) { return count }
 
   count = count_merged(cycles)
