@@ -111,7 +111,7 @@ Those claims take the length of a day, and what 100% is, from the same constants
 - Each charge is rounded to 0.1 mAh: up if it's used, and otherwise down.
 - There are as many notes as dated periods that end before the start or run past the release, and one more at the end of the calendar.
 - A plan that's accepted gets a forecast unless no date is safe, and only that gives the exit code 1.
-- Apart from `--help`, the exit code is 0 only if a forecast was made and all of it was printed.
+- Once the command line is accepted, the exit code is 0 only if a forecast was made and all of it was printed.
 
 Only tested are the Cold column, the totals of days, positions and transmissions under the table, the wording of the notes and the messages, and the libraries that write out a figure and line up the table.
 
