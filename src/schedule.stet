@@ -45,34 +45,72 @@ spec fn is_asked_for(cycles: [Cycle], second: Int) -> Bool {
   any cycle in cycles { cycle.asks(second) }
 }
 
-// Returns the first second from `from` on that any cycle asks for, or the end of the day.
-fn next_position(cycles: [Cycle], from: DailyCount) -> DailyCount {
-  claim result >= from
-  claim result == seconds_per_day or is_asked_for(cycles, result)
-  claim every skipped in from..result { not is_asked_for(cycles, skipped) }
-
-  var wait = seconds_per_day - from
-  for cycle in cycles { wait = min(wait, cycle.wait_from(from)) }
-  from + wait
-}
-
 spec fn asked_before(cycles: [Cycle], end: Int) -> Int {
   range_list(0, end).count(second => is_asked_for(cycles, second))
 }
 
-fn count_merged(cycles: [Cycle]) -> DailyCount {
-  claim result == asked_before(cycles, seconds_per_day)
+// For each second of a day, how many cycles ask for a position. `positions` is the number of
+// seconds that any of them asks for.
+type Marks { askers: List<u32> = List.filled(seconds_per_day, u32(0)), positions: Int = 0 }
+  claim @askers.size == seconds_per_day and @positions == @askers.count(askers => askers > 0)
 
-  var count = 0, second = next_position(cycles, 0)
-  while second < seconds_per_day {
-    invariant 0 <= count <= second <= seconds_per_day and count == asked_before(cycles, second)
-    invariant second == seconds_per_day or is_asked_for(cycles, second)
-
-    count += 1
-    second = next_position(cycles, second + 1)
+fn Marks.add(edit self, cycle: Cycle) {
+  claim every second in 0..seconds_per_day {
+    @askers[second] == (old @askers)[second] + Int(cycle.asks(second))
   }
 
-  count
+  var gained = 0
+  for second in cycle.wait_from(0)..seconds_per_day by cycle.interval {
+    gained += Int(@askers[second] == 0)
+    @askers[second] += 1
+  }
+
+  @positions += gained
+}
+
+fn Marks.remove(edit self, cycle: Cycle) {
+  claim every second in 0..seconds_per_day {
+    @askers[second] == (old @askers)[second] - Int(cycle.asks(second))
+  }
+
+  var lost = 0
+  for second in cycle.wait_from(0)..seconds_per_day by cycle.interval {
+    @askers[second] -= 1
+    lost += Int(@askers[second] == 0)
+  }
+
+  @positions -= lost
+}
+
+spec fn askers_of(cycles: [Cycle], second: Int) -> Int { cycles.count(cycle => cycle.asks(second)) }
+
+// Keeps the marks of the cycles that it last counted, so that the next count only takes steps for
+// those that differ.
+type Tally { cycles: List<Cycle> = [], marks: Marks = Marks {} }
+  claim every second in 0..seconds_per_day { @marks.askers[second] == askers_of(@cycles, second) }
+
+fn Tally.count_merged(edit self, cycles: [Cycle]) -> DailyCount {
+  claim result == asked_before(cycles, seconds_per_day)
+
+  for at in 0..max(@cycles.size, cycles.size) {
+    invariant every second in 0..seconds_per_day {
+      @marks.askers[second]
+        == askers_of(cycles[..min(at, cycles.size)], second)
+          + askers_of(@cycles[min(at, @cycles.size)..], second)
+    }
+
+    if @cycles.get(at) == cycles.get(at) { continue }
+    if @cycles.get(at) is some(gone) { @marks.remove(gone) }
+    if cycles.get(at) is some(new) { @marks.add(new) }
+  }
+
+  @cycles.clear()
+  @cycles.extend(cycles)
+  prove every second in 0..seconds_per_day {
+    (@marks.askers[second] > 0) == is_asked_for(cycles, second)
+  }
+
+  @marks.positions
 }
 
 pub spec fn Schedule.asks(self, start: Date, date: Date, second: Int) -> Bool {
@@ -92,7 +130,7 @@ const max_remembered_cycles = 1_000_000
 
 // Counting a day takes a step for each position, and most days are like an earlier one. So this
 // remembers the count for each day's cycles.
-pub type Counter { counts: Map<List<Cycle>, DailyCount> = Map() }
+pub type Counter { counts: Map<List<Cycle>, DailyCount> = Map(), tally: Tally = Tally {} }
   claim every cycles, count in @counts { count == asked_before(cycles, seconds_per_day) }
 
 pub fn Counter.new() -> Counter { Counter {} }
@@ -114,7 +152,7 @@ pub fn Counter.positions_on(
 
   if @counts.get(cycles) is some(count) { return count }
 
-  count = count_merged(cycles)
+  count = @tally.count_merged(cycles)
   if @counts.size * cycles.size > max_remembered_cycles { @counts.clear() }
   @counts[cycles] = count
   count

@@ -34,3 +34,19 @@ test "the shortest and longest intervals, and no schedule at all" {
   expect daily([repeating(Int.max_value())], "2027-03-02") == [1, 0]
   expect daily([], "2027-03-01") == [0]
 }
+
+// With so few cycles to choose from, lists often share some, and cycles often share an instant.
+type Few = Int where 0 <= it <= 3
+type Cycles = List<(Few, Few)> where it.size <= 5
+type Turns = List<Cycles> where it.size <= 6
+
+test "a count doesn't depend on what was counted before it" (turns: Turns) {
+  var tally = Tally {}
+  for turn in turns {
+    cycles = turn.map(((first, gap)) => Cycle { first: first * hour, interval: (gap + 1) * hour })
+    asked = List
+      .filled_by(24, at => at)
+      .count(at => turn.any(((first, gap)) => at >= first and (at - first) % (gap + 1) == 0))
+    expect tally.count_merged(cycles) == asked
+  }
+}
