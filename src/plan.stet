@@ -16,6 +16,7 @@ pub data Plan {
   release: Charge,        // what it costs to drop off
   cold: [Percent; 12],    // each month's penalty, from January
   schedules: List<Schedule>,
+  need: Date? = none,  // the day on which the study needs the collar to drop off
 }
 
 pub fn Plan.penalty_in(self, month: time.Month) -> Percent { @cold[month - 1] }

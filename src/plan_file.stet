@@ -9,7 +9,17 @@ import ./words { Mistake, Quantity, Words, checked_charge }
 // `line` is none if the mistake is that a line is missing.
 pub data InvalidPlan { line: Int?, message: Text }
 
-type Setting = start | battery | reserve | draw | position | transmit | release | cold | schedule
+type Setting =
+  | start
+  | battery
+  | reserve
+  | draw
+  | position
+  | transmit
+  | release
+  | cold
+  | schedule
+  | need
 
 type Draft {
   start: Date? = none,
@@ -21,6 +31,7 @@ type Draft {
   release: Charge? = none,
   cold: [Percent?; 12] = [none; 12],
   schedules: List<Schedule> = [],
+  need: Date? = none,
 }
 
 pub fn parse(text: Str) -> Plan {
@@ -54,6 +65,11 @@ pub fn parse(text: Str) -> Plan {
     any Draft.finish(_) returned finished { finished == result }
   }
 
+  // A needed date is never before the start.
+  claim if succeeds {
+    if result.need is some(need) { result.start <= need }
+  }
+
   // Every schedule and every draw that's read is in the plan.
   claim if succeeds {
     every read_schedule returned schedule { result.schedules.has(schedule) }
@@ -67,7 +83,7 @@ pub fn parse(text: Str) -> Plan {
   var draft = Draft {}
   for index, line in text.trim_prefix("\u{feff}").lines() {
     invariant (draft.daily_draw else 0) == read_daily_draw.calls.sum(call => call.result else 0)
-    invariant draft.has_room_for_reserve()
+    invariant draft.has_room_for_reserve() and not draft.is_needed_too_early()
 
     draft.add_line(line) catch mistake {
       fail InvalidPlan { line: index + 1, message: mistake.message }
@@ -108,13 +124,18 @@ fn Draft.add_line(edit self, line: Str) {
     :release => set_once(edit @release, words.cost(), "the cost of the release")
     :cold => @read_cold(edit words)
     :schedule => @schedules.push(read_schedule(edit words))
+    :need => set_once(edit @need, words.date(), "the needed date")
   }
 
   words.finish()
 
-  // This is checked as soon as both are known, so that the mistake has a line.
+  // These are checked as soon as both sides are known, so that the mistake has a line.
   if @reserve is some(reserve) and @capacity is some(capacity) {
     _ = reserve_charge(reserve, capacity)
+  }
+
+  if @need is some(need) and @start is some(start) and need < start {
+    fail Mistake { message: "the needed date, {need}, is before the start, {start}" }
   }
 }
 
@@ -140,6 +161,7 @@ spec fn Draft.keeps(self, earlier: Draft) -> Bool {
     and (earlier.position is none or @position == earlier.position)
     and (earlier.transmit is none or @transmit == earlier.transmit)
     and (earlier.release is none or @release == earlier.release)
+    and (earlier.need is none or @need == earlier.need)
     and (@daily_draw else 0) >= (earlier.daily_draw else 0)
     and earlier.schedules.is_prefix_of(@schedules)
     and every month in 0..12 {
@@ -250,6 +272,10 @@ spec fn Draft.has_room_for_reserve(self) -> Bool {
   reserve_asked_for(reserve, capacity) <= capacity
 }
 
+spec fn Draft.is_needed_too_early(self) -> Bool {
+  @need is some(need) and @start is some(start) and need < start
+}
+
 // A missing cost would make the battery look better than it is, so none of these has a default.
 fn missing(setting: Setting) -> Mistake {
   Mistake { message: "the plan has no \"{setting.name}\" line" }
@@ -265,6 +291,7 @@ fn Draft.finish(self) -> Plan {
       and @transmit == some((result.transmission, result.batch_size))
       and result.release == (@release else 0)
       and result.schedules == @schedules
+      and result.need == @need
   }
 
   claim if succeeds {
@@ -299,6 +326,7 @@ fn Draft.finish(self) -> Plan {
     release: @release else 0,
     cold,
     schedules: @schedules,
+    need: @need,
   }
 }
 

@@ -71,6 +71,21 @@ test "a reserve that's more than the battery is reported at the later of their l
   expect parse("reserve 2 Ah\n\nbattery 1 Ah\ndraw 1 mA") fails InvalidPlan { line: some(3), .. }
 }
 
+test "a plan may have one needed date" {
+  expect parse_with("").need is none
+  need = each("2027-02-10", "9999-12-31")
+  expect parse_with("need {need}").need == date(need)
+  expect complaint("need {need}\nneed {need}") == (9, "the needed date is given twice")
+  expect complaint("need 2027-02-29")
+    == (8, `expected a real date, written like 2027-02-10, but found "2027-02-29"`)
+}
+
+test "a needed date before the start is reported at the later of their lines" {
+  too_early = "the needed date, 2027-02-09, is before the start, 2027-02-10"
+  expect complaint("need 2027-02-09") == (8, too_early)
+  expect complaint("need 2027-02-09\n\nstart 2027-02-10\ndraw 1 mA", "start") == (9, too_early)
+}
+
 test "a share of the battery is taken of all of it, and rounded up" {
   plan = required_lines.join("\n").replace("19 Ah", "1.099999999999 C")
   expect parse(plan).reserve == 165_000_000_000
@@ -113,7 +128,7 @@ test "a penalty covers its months, over New Year too" {
 }
 
 test "a mistake is reported with its line" {
-  settings = "start, battery, reserve, draw, position, transmit, release, cold, schedule"
+  settings = "start, battery, reserve, draw, position, transmit, release, cold, schedule, need"
   expect complaint("shedule a every 1 h")
     == (8, "expected a setting ({settings}), but found \"shedule\"")
   expect complaint("cold Jan 5% Feb 5%") == (8, `expected the end of the line, but found "Feb"`)
