@@ -1,6 +1,7 @@
 import cli
 import io
 import system
+import ./need
 import ./plan_file
 import ./release
 import ./report
@@ -18,6 +19,7 @@ import ./report
 //   cold      Dec to Feb 25%
 //   schedule  usual every 4 h
 //   schedule  winter every 1 h from Feb 15 to Apr 15
+//   need      2028-05-31
 data Options {
   plan: cli.FileOrDash,  // the collar's plan, or - for standard input
 }
@@ -28,6 +30,7 @@ table Failure  | exit_code: u8 {
   no_safe_date | 1
   bad_plan     | 2
   lost_output  | 3
+  falls_short  | 4
 }
 
 // Prints the message on standard error, with any control characters escaped.
@@ -47,10 +50,35 @@ fn main() -> u8 {
       and any release.latest_safe(plan) returned found { plan == shown and found == some(chosen) }
   }
 
-  // Once there's a forecast, an exit code of 0 means that it was printed whole, and nothing else.
-  claim every report.forecast(_, _) returned text {
-    if result == 0 { io.printed() == some(text.bytes) }
+  // A forecast is followed by the verdict on that plan's needed date, if it has one.
+  claim after report.forecast(shown, _) returned _ {
+    any need.check(checked) returned _ { checked == shown }
   }
+
+  claim after need.check(_) returned some(found) {
+    any report.needed_date(shown) returned _ { shown == found }
+  }
+
+  // Once there's a forecast, an exit code of 0 or 4 means that it was printed whole, then any
+  // verdict, and nothing else.
+  claim every report.forecast(plan, _) returned text {
+    if result == 0 and plan.need is none { io.printed() == some(text.bytes) }
+  }
+
+  claim every report.forecast(_, _) returned text {
+    every report.needed_date(_) returned ending {
+      if result == 0 or result == 4 { io.printed() == some(text.bytes + ending.bytes) }
+    }
+  }
+
+  // Unless the output is lost, a needed date exits with 0 if it's safe, and otherwise with 4.
+  claim every need.check(_) returned found {
+    if found is some(verdict) {
+      result == 3 or result == if verdict.spare >= 0 { 0 } else { 4 }
+    }
+  }
+
+  claim if result == 4 { need.check returned some(_) }
 
   // A plan that's accepted gets a forecast unless no date is safe, and only that exits with 1.
   claim after plan_file.parse(_) returned plan {
@@ -89,9 +117,12 @@ fn main() -> u8 {
     "no release date is safe: even on {plan.start}, the charge would end below the reserve",
   )
 
-  io.with_stdout(add => add(report.forecast(plan, latest))) catch e {
+  var text = report.forecast(plan, latest)
+  verdict = need.check(plan)
+  if verdict is some(found) { text.add(report.needed_date(found)) }
+  io.with_stdout(add => add(text)) catch e {
     return stop(:lost_output, "the output is incomplete: {e.text()}")
   }
 
-  0
+  if verdict is some(found) and not found.is_safe() { Failure.falls_short.exit_code } else { 0 }
 }

@@ -65,6 +65,28 @@ test "a plan with no safe date exits with 1" with scenarios {
   })
 }
 
+test "a needed date gets a verdict after the forecast, and exits with 4 if it's short"
+    with scenarios {
+  with_tool(() => {
+    expect run_command("-", input: small_plan + "\nneed 2027-03-19") == CommandResult {
+      stdout: small_forecast + "\nNeeded date: 2027-03-19, safe with 9.6 mAh to spare\n",
+    }
+
+    expect run_command("-", input: small_plan + "\nneed 2027-03-20") == CommandResult {
+      exit_code: 4,
+      stdout: small_forecast + "\nNeeded date: 2027-03-20, short by 0.8 mAh\n",
+    }
+  })
+}
+
+test "a needed date makes no difference to a plan with no safe date" with scenarios {
+  with_tool(() => {
+    hopeless = small_plan.replace("10%", "99%")
+    expect run_command("-", input: hopeless + "\nneed 2028-05-01")
+      == run_command("-", input: hopeless)
+  })
+}
+
 test "a plan that's wrong or missing exits with 2, and gets no forecast" with scenarios {
   with_tool(() => {
     expect run_command("-", input: small_plan.replace("45 s", "45 sec"))
@@ -77,7 +99,7 @@ test "a plan that's wrong or missing exits with 2, and gets no forecast" with sc
 
 test "the plan in the help can be forecast" with scenarios {
   with_tool(() => {
-    example = run_command("--help").stdout.lines()[4..14].map(line => Text(line))
+    example = run_command("--help").stdout.lines()[4..15].map(line => Text(line))
     expect run_command("-", input: example.join("\n")).exit_code == 0
   })
 }

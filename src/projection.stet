@@ -96,6 +96,38 @@ fn day_cost(
   with_penalty(plan, month, recording + sending + plan.daily_draw)
 }
 
+// The collar at the end of a day. `left` goes on falling past the reserve, and below 0.
+pub data Gauge { left: i128, unsent: Int }
+
+pub spec fn Gauge.is_projected(self, plan: Plan, day: Int) -> Bool {
+  @left == left_after(plan, day) and @unsent == positions_through(plan, day) % plan.batch_size
+}
+
+pub fn Gauge.new(plan: Plan) -> Gauge {
+  claim result.is_projected(plan, plan.start.day_number() - 1)
+
+  Gauge { left: plan.capacity, unsent: 0 }
+}
+
+// Pays for the next day, which is `date`, and returns how many transmissions it has.
+pub fn Gauge.run_day(edit self, plan: Plan, date: Date, positions: DailyCount) -> DailyCount {
+  spec day = date.day_number()
+  proved require is_in_service(plan, day) and @is_projected(plan, day - 1)
+  proved require positions == instants_asked_for(plan.schedules, plan.start, date)
+  claim @is_projected(plan, day)
+  claim result == transmissions_through(plan, day) - transmissions_through(plan, day - 1)
+
+  prove positions == positions_through(plan, day) - positions_through(plan, day - 1)
+  transmissions = (@unsent + positions) / plan.batch_size
+  @unsent = (@unsent + positions) % plan.batch_size
+  prove transmissions == transmissions_through(plan, day) - transmissions_through(plan, day - 1)
+
+  used = day_cost(plan, date.month, positions, transmissions)
+  prove used == used_on(plan, day)
+  @left -= used
+  transmissions
+}
+
 // Returns every day from the collar's first that ends with at least the reserve.
 pub fn project(plan: Plan) -> List<Day> {
   spec first = plan.start.day_number()
@@ -105,26 +137,34 @@ pub fn project(plan: Plan) -> List<Day> {
 
   claim first + result.size > calendar_end or left_after(plan, first + result.size) < plan.reserve
 
-  var days = List<Day>(), left = plan.capacity, unsent = 0, counter = Counter()
+  var days = List<Day>(), gauge = Gauge(plan), counter = Counter()
   for number in plan.start.day_number()..calendar_end + 1 {
-    invariant days.size == number - first and left == left_after(plan, number - 1)
-    invariant unsent == positions_through(plan, number - 1) % plan.batch_size
+    invariant days.size == number - first and gauge.is_projected(plan, number - 1)
 
     date = Date.from_day_number(number)
     positions = counter.positions_on(plan.schedules, plan.start, date)
-    prove positions == positions_through(plan, number) - positions_through(plan, number - 1)
-    transmissions = (unsent + positions) / plan.batch_size
-    unsent = (unsent + positions) % plan.batch_size
-    prove transmissions
-      == transmissions_through(plan, number) - transmissions_through(plan, number - 1)
-
-    used = day_cost(plan, date.month, positions, transmissions)
-    prove used == used_on(plan, number)
-    prove left_after(plan, number) == left - used
-    if used > left - plan.reserve { break }
-    left -= Int(used)
-    days.push(Day { date, positions, transmissions, used: Int(used), left })
+    at_midnight = gauge.left
+    transmissions = gauge.run_day(plan, date, positions)
+    if gauge.left < plan.reserve { break }
+    used = Int(at_midnight - gauge.left)
+    days.push(Day { date, positions, transmissions, used, left: Int(gauge.left) })
   }
 
   days
+}
+
+// The collar at the end of `last`, if it ran on as planned however flat its battery was.
+pub fn run_through(plan: Plan, last: Date) -> Gauge {
+  require plan.start <= last
+  claim result.is_projected(plan, last.day_number())
+
+  var gauge = Gauge(plan), counter = Counter()
+  for number in plan.start.day_number()..last.day_number() + 1 {
+    invariant gauge.is_projected(plan, number - 1)
+
+    date = Date.from_day_number(number)
+    _ = gauge.run_day(plan, date, counter.positions_on(plan.schedules, plan.start, date))
+  }
+
+  gauge
 }

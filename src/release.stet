@@ -3,7 +3,7 @@ import time { Date }
 import ./plan { Plan }
 import ./projection {
   Day, calendar_end, cost_in_month, is_in_service, left_after, positions_through,
-  transmissions_through, project, used_on, with_penalty,
+  transmissions_through, project, run_through, used_on, with_penalty,
 }
 import ./units { Charge }
 
@@ -12,12 +12,12 @@ import ./units { Charge }
 pub data Release { date: Date, cost: Charge, left: Charge, days: List<Day> }
 
 // The charge that's left if the collar runs for the whole of a day, and then drops off.
-spec fn left_if_released(plan: Plan, day: Int) -> Int {
+pub spec fn left_if_released(plan: Plan, day: Int) -> Int {
   if not is_in_service(plan, day) { return plan.capacity }
   left_after(plan, day) - cost_in_month(plan, Date.from_day_number(day).month, plan.release)
 }
 
-spec fn is_safe(plan: Plan, day: Int) -> Bool {
+pub spec fn is_safe(plan: Plan, day: Int) -> Bool {
   is_in_service(plan, day) and left_if_released(plan, day) >= plan.reserve
 }
 
@@ -68,6 +68,15 @@ pub fn latest_safe(plan: Plan) -> Release? {
   }
 
   none
+}
+
+// The charge over the reserve after dropping off on that very day, which is negative if it's
+// unsafe.
+pub fn spare_on(plan: Plan, date: Date) -> i128 {
+  require plan.start <= date
+  claim result == left_if_released(plan, date.day_number()) - plan.reserve
+
+  run_through(plan, date).left - with_penalty(plan, date.month, plan.release) - plan.reserve
 }
 
 // The harm, put without the day-by-day rules: by a safe date, all that the collar has been asked to

@@ -4,6 +4,7 @@ import printf
 import time { Date }
 import unicode
 import ./months { Month, by_month }
+import ./need { Verdict }
 import ./plan { Plan }
 import ./projection { calendar_end }
 import ./release { Release }
@@ -14,8 +15,8 @@ const shown_step = one_mah / 10
 
 // Charge that's left is rounded down, and charge that's used is rounded up, so that no figure looks
 // better than it is.
-fn mah_down(charge: Int) -> Text { decimal.text(charge.floor_div(shown_step), 1) }
-fn mah_up(charge: Int) -> Text { decimal.text(charge.ceil_div(shown_step), 1) }
+fn mah_down(charge: i128) -> Text { decimal.text(charge.floor_div(shown_step), 1) }
+fn mah_up(charge: i128) -> Text { decimal.text(-(-charge).floor_div(shown_step), 1) }
 
 // What those two have to print, in tenths of a milliampere-hour, each of which is 0.36 C.
 spec fn tenths_at_most(charge: Int) -> Int { charge.floor_div(360_000_000_000) }
@@ -137,4 +138,23 @@ pub fn forecast(plan: Plan, release: Release) -> Text {
   prove appears_at(text, table_text, table_at)
   prove text.contains(table_text)
   text
+}
+
+// What follows the forecast if the plan has a needed date.
+pub fn needed_date(verdict: Verdict) -> Text {
+  // What's spare is rounded down, and a shortfall up.
+  claim if verdict.spare >= 0 {
+    result
+      == "\nNeeded date: {verdict.date}, safe with {decimal.text(tenths_at_most(verdict.spare), 1)} mAh to spare\n"
+  } else {
+    result.starts_with(
+      "\nNeeded date: {verdict.date}, short by {decimal.text(tenths_at_least(-verdict.spare), 1)} mAh\n"
+    )
+  }
+
+  if verdict.is_safe() {
+    return "\nNeeded date: {verdict.date}, safe with {mah_down(verdict.spare)} mAh to spare\n"
+  }
+
+  "\nNeeded date: {verdict.date}, short by {mah_up(-verdict.spare)} mAh\n"
 }

@@ -68,3 +68,15 @@ test "nor is any figure in a forecast" {
   expect lines[3].words().list() == ["2027-03", "-", "0", "0", "5.1", "4.9", "2.9"]
   expect lines[8] == "Dropping off: uses 1.1 mAh, and leaves 3.9 mAh"
 }
+
+test "nor is what's spare on the needed date, or what it's short by" {
+  line = each(
+    (0, "safe with 0.0 mAh to spare"),
+    (one_mah - 1, "safe with 0.9 mAh to spare"),
+    (-1, "short by 0.1 mAh"),
+    (-one_mah, "short by 1.0 mAh"),
+  )
+
+  verdict = Verdict { date: date("2027-03-01"), spare: line.0 }
+  expect needed_date(verdict).lines()[1] == "Needed date: 2027-03-01, {line.1}"
+}

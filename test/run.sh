@@ -34,6 +34,10 @@ expect_text out 'Latest safe release date: 2027-03-06'
 sed 's/10%/99%/' plan | expect_exit 1 "$PROGRAM" -
 expect_text err 'no release date is safe'
 
+{ cat plan; echo 'need 2027-03-07'; } > short
+expect_exit 4 "$PROGRAM" short
+expect_text out 'Needed date: 2027-03-07, short by 36.0 mAh'
+
 expect_exit 2 "$PROGRAM" missing
 expect_text err 'no such file or folder'
 
@@ -43,4 +47,5 @@ expect_text out usage
 if [ -w /dev/full ]; then
   expect_exit 3 sh -c '"$PROGRAM" plan > /dev/full'
   expect_text err 'the output is incomplete'
+  expect_exit 3 sh -c '"$PROGRAM" short > /dev/full'
 fi
