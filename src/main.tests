@@ -34,6 +34,14 @@ const small_forecast = """
 
   """
 
+// For March 20. After 9 positions there are 5 fewer transmissions, which pays for one more day.
+const small_advice = """
+  One change at a time:
+    battery: 600.9 mAh, latest date 2027-03-20
+    transmit: after 9 positions, latest date 2027-03-20
+
+  """
+
 fn with_tool(scene: fn()) {
   scenarios.run(main, autostart: false, files: [("plan", small_plan)], scene)
 }
@@ -74,7 +82,7 @@ test "a needed date gets a verdict after the forecast, and exits with 4 if it's 
 
     expect run_command("-", input: small_plan + "\nneed 2027-03-20") == CommandResult {
       exit_code: 4,
-      stdout: small_forecast + "\nNeeded date: 2027-03-20, short by 0.8 mAh\n",
+      stdout: small_forecast + "\nNeeded date: 2027-03-20, short by 0.8 mAh\n" + small_advice,
     }
   })
 }

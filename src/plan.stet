@@ -9,7 +9,8 @@ pub data Plan {
   start: Date,  // the collar runs from midnight at the start of this day
   capacity: Charge,
   reserve: Charge,
-  daily_draw: Charge,  // what a day costs with no position or transmission
+  reserve_share: Percent? = none,  // its share of the battery, if it was written as one
+  daily_draw: Charge,              // what a day costs with no position or transmission
   position: Charge,
   transmission: Charge,
   batch_size: BatchSize,  // the positions that make up one transmission

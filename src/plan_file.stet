@@ -302,11 +302,19 @@ fn Draft.finish(self) -> Plan {
     @reserve is some(reserve) and result.reserve == reserve_asked_for(reserve, result.capacity)
   }
 
+  claim if succeeds {
+    @reserve is some(reserve) and match result.reserve_share {
+      some(share) => reserve.dimension is :percentage and share == reserve.amount
+      none => reserve.dimension is not :percentage
+    }
+  }
+
   claim succeeds == (@is_complete() and @has_room_for_reserve())
 
   start = @start else fail missing(:start)
   capacity = @capacity else fail missing(:battery)
-  reserve = reserve_charge(@reserve else fail missing(:reserve), capacity)
+  written_reserve = @reserve else fail missing(:reserve)
+  reserve = reserve_charge(written_reserve, capacity)
   daily_draw = @daily_draw else fail missing(:draw)
   position = @position else fail missing(:position)
   (transmission, batch_size) = @transmit else fail missing(:transmit)
@@ -319,6 +327,7 @@ fn Draft.finish(self) -> Plan {
     start,
     capacity,
     reserve,
+    reserve_share: share_in(written_reserve),
     daily_draw,
     position,
     transmission,
@@ -330,9 +339,13 @@ fn Draft.finish(self) -> Plan {
   }
 }
 
+fn share_in(reserve: Quantity) -> Percent? {
+  if reserve.dimension is :percentage { Percent(reserve.amount) } else { none }
+}
+
 fn reserve_charge(reserve: Quantity, capacity: Charge) -> Charge {
-  charge = if reserve.dimension is :percentage {
-    percent_of(capacity, Percent(reserve.amount))
+  charge = if share_in(reserve) is some(share) {
+    percent_of(capacity, share)
   } else {
     i128(reserve.amount)
   }

@@ -27,6 +27,7 @@ test "every setting is read" {
     start: date("2027-02-10"),
     capacity: 19_000 * one_mah,
     reserve: 2850 * one_mah,
+    reserve_share: 1500,
     daily_draw: 6 * one_mah,
     position: one_mah * 4 / 10,
     transmission: 2 * one_mah,
@@ -62,6 +63,7 @@ test "draws add up" {
 
 test "the reserve is a charge, or a share of the battery" {
   expect parse_with(each("reserve 1.9 Ah", "reserve 10 %"), "reserve").reserve == 1900 * one_mah
+  expect parse_with("reserve 1.9 Ah", "reserve").reserve_share is none
   expect parse_with("reserve 100%", "reserve").reserve == 19_000 * one_mah
 }
 

@@ -2,7 +2,7 @@
 import time { Date }
 import ./plan { Plan }
 import ./projection {
-  Day, calendar_end, cost_in_month, is_in_service, left_after, positions_through,
+  Day, Gauge, calendar_end, cost_in_month, is_in_service, left_after, positions_through,
   transmissions_through, project, run_through, used_on, with_penalty,
 }
 import ./units { Charge }
@@ -76,7 +76,12 @@ pub fn spare_on(plan: Plan, date: Date) -> i128 {
   require plan.start <= date
   claim result == left_if_released(plan, date.day_number()) - plan.reserve
 
-  run_through(plan, date).left - with_penalty(plan, date.month, plan.release) - plan.reserve
+  spare_after(plan, run_through(plan, date), date)
+}
+
+// The same, given the collar at the end of that day.
+pub fn spare_after(plan: Plan, gauge: Gauge, date: Date) -> i128 {
+  gauge.left - with_penalty(plan, date.month, plan.release) - plan.reserve
 }
 
 // The harm, put without the day-by-day rules: by a safe date, all that the collar has been asked to

@@ -3,8 +3,9 @@ import decimal
 import printf
 import time { Date }
 import unicode
+import ./change { Change, Subject }
 import ./months { Month, by_month }
-import ./need { Verdict }
+import ./need { Remedy, Verdict }
 import ./plan { Plan }
 import ./projection { calendar_end }
 import ./release { Release }
@@ -140,6 +141,26 @@ pub fn forecast(plan: Plan, release: Release) -> Text {
   text
 }
 
+fn subject_text(subject: Subject) -> Text {
+  match subject {
+    :battery => "battery"
+    :transmit => "transmit"
+  }
+}
+
+fn change_text(change: Change) -> Text {
+  match change {
+    :capacity(capacity) => "{mah_up(capacity)} mAh"
+    :batch_size(size) => "after {size} positions"
+  }
+}
+
+fn remedy_line(remedy: Remedy) -> Text {
+  subject = subject_text(remedy.subject)
+  offer = remedy.offer else return "  {subject}: not enough\n"
+  "  {subject}: {change_text(offer.change)}, latest date {offer.latest}\n"
+}
+
 // What follows the forecast if the plan has a needed date.
 pub fn needed_date(verdict: Verdict) -> Text {
   // What's spare is rounded down, and a shortfall up.
@@ -156,5 +177,8 @@ pub fn needed_date(verdict: Verdict) -> Text {
     return "\nNeeded date: {verdict.date}, safe with {mah_down(verdict.spare)} mAh to spare\n"
   }
 
-  "\nNeeded date: {verdict.date}, short by {mah_up(-verdict.spare)} mAh\n"
+  var text = "\nNeeded date: {verdict.date}, short by {mah_up(-verdict.spare)} mAh\n"
+  text.add("One change at a time:\n")
+  for remedy in verdict.remedies { text.add(remedy_line(remedy)) }
+  text
 }

@@ -77,6 +77,6 @@ test "nor is what's spare on the needed date, or what it's short by" {
     (-one_mah, "short by 1.0 mAh"),
   )
 
-  verdict = Verdict { date: date("2027-03-01"), spare: line.0 }
+  verdict = Verdict { date: date("2027-03-01"), spare: line.0, remedies: [] }
   expect needed_date(verdict).lines()[1] == "Needed date: 2027-03-01, {line.1}"
 }
