@@ -8,7 +8,7 @@ pub const hour = 3600
 pub fn date(text: Str) -> time.Date { time.Date.parse(text) else panic("{text} isn't a date") }
 
 pub fn repeating(interval: Interval, starting: Int = 0, season: Season = :always) -> Schedule {
-  Schedule { name: "test", interval, season, starting }
+  Schedule { name: "test", line: 1, interval, season, starting }
 }
 
 // A collar in which nothing costs anything yet, with 1,000 to use above its reserve.

@@ -55,8 +55,8 @@ fn main() -> u8 {
     any need.check(checked) returned _ { checked == shown }
   }
 
-  claim after need.check(_) returned some(found) {
-    any report.needed_date(shown) returned _ { shown == found }
+  claim after need.check(checked) returned some(found) {
+    any report.needed_date(plan, shown) returned _ { plan == checked and shown == found }
   }
 
   // Once there's a forecast, an exit code of 0 or 4 means that it was printed whole, then any
@@ -66,7 +66,7 @@ fn main() -> u8 {
   }
 
   claim every report.forecast(_, _) returned text {
-    every report.needed_date(_) returned ending {
+    every report.needed_date(_, _) returned ending {
       if result == 0 or result == 4 { io.printed() == some(text.bytes + ending.bytes) }
     }
   }
@@ -119,7 +119,7 @@ fn main() -> u8 {
 
   var text = report.forecast(plan, latest)
   verdict = need.check(plan)
-  if verdict is some(found) { text.add(report.needed_date(found)) }
+  if verdict is some(found) { text.add(report.needed_date(plan, found)) }
   io.with_stdout(add => add(text)) catch e {
     return stop(:lost_output, "the output is incomplete: {e.text()}")
   }

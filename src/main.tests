@@ -34,11 +34,15 @@ const small_forecast = """
 
   """
 
-// For March 20. After 9 positions there are 5 fewer transmissions, which pays for one more day.
+// For March 20. After 9 positions there are 5 fewer transmissions, which pays for one more day. The
+// study takes as many positions at 3 h as at 2 h, since it shares fewer.
 const small_advice = """
   One change at a time:
     battery: 600.9 mAh, latest date 2027-03-20
     transmit: after 9 positions, latest date 2027-03-20
+    usual (line 9): every 6 h, latest date 2027-03-27
+    study (line 10): every 4 h, latest date 2027-03-20
+    all schedules: intervals times 2, latest date 2027-04-02
 
   """
 

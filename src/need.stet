@@ -30,7 +30,7 @@ pub fn check(plan: Plan) -> Verdict? {
 
 fn remedies(plan: Plan, date: Date, spare: i128) -> List<Remedy> {
   needed = plan.capacity - plan.reserve - spare
-  rows = subjects()
+  rows = subjects(plan)
   offers = first_safe(plan, rows.map(subject => subject.choices(plan, needed)), date)
   List.filled_by(rows.size, at => Remedy { subject: rows[at], offer: offers[at] })
 }

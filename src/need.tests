@@ -1,5 +1,6 @@
 import ./change { Change }
 import ./helpers { date, hour, idle_collar, repeating }
+import ./schedule { Schedule }
 import ./units { one_mah }
 
 // What a row offers, and the latest date with it.
@@ -90,4 +91,61 @@ test "a larger number may move a transmission into the cold" {
   expect offered(plan, :transmit) == (:batch_size(3), "2027-04-02")
   expect offered(Plan { ..plan, need: date("2027-04-03") }, :transmit)
     == (:batch_size(7), "2027-04-03")
+}
+
+// A position costs 1, so the battery pays for 1,000.
+fn recording(schedules: List<Schedule>, need: Str) -> Plan {
+  Plan { ..idle_collar("2027-03-01"), position: 1, schedules, need: date(need) }
+}
+
+test "each schedule has a row, and they have one together if there are two or more" {
+  one = check(recording([repeating(60)], "2027-03-01"))?.remedies else []
+  expect one.map(row => row.subject) == [:battery, :transmit, :schedule(0)]
+  two = check(recording([repeating(60), repeating(60)], "2027-03-01"))?.remedies else []
+  expect two.map(row => row.subject)
+    == [:battery, :transmit, :schedule(0), :schedule(1), :all_schedules]
+}
+
+test "a schedule is tried at each longer interval, from 1 min to 24 h" {
+  minutes = each(1, 2, 5, 10, 15, 20, 30, 60, 120, 180, 240, 360, 480, 720, 1440)
+  plan = Plan { ..recording([repeating(59)], "2027-03-01"), capacity: 200 + 1440 / minutes }
+  expect offered(plan, :schedule(0)) == (:interval(0, 60 * minutes), "2027-03-01")
+}
+
+test "an interval that's no longer than its own isn't offered, even if it would do" {
+  // At any whole number of hours, the second schedule would share every position with the first.
+  plan = recording([repeating(hour), repeating(23 * hour + 1)], "2027-04-10")
+  expect offered(plan, :schedule(1)) == (:interval(1, 24 * hour), "2027-04-10")
+  expect offered(recording([repeating(hour), repeating(24 * hour + 1)], "2027-04-10"), :schedule(1))
+    is none
+}
+
+test "a longer interval may cost more, by losing shared positions" {
+  // Every 4 h adds nothing to the first schedule's 6 a day, but every 6 h would add 2.
+  plan = recording([repeating(4 * hour), repeating(3 * hour)], "2027-08-13")
+  expect offered(plan, :schedule(1)) == (:interval(1, 4 * hour), "2027-08-13")
+}
+
+test "a changed schedule keeps its season and its starting time" {
+  // The study takes 1 position on its first day, and then 4 a day.
+  study = repeating(hour, 23 * hour, :once(date("2027-03-02"), date("2027-03-04")))
+  plan = Plan { ..recording([study], "2027-04-01"), capacity: 209 }
+  expect offered(plan, :schedule(0)) == (:interval(0, 6 * hour), "9999-12-31")
+}
+
+test "the intervals are multiplied by up to 12" {
+  schedules = [repeating(hour), repeating(hour, 1)]
+  expect offered(recording(schedules, "2027-03-21"), :all_schedules) == (:stretch(2), "2027-04-10")
+  expect offered(recording(schedules, "2027-11-05"), :all_schedules) == (:stretch(12), "2027-11-05")
+  expect offered(recording(schedules, "2027-11-06"), :all_schedules) is none
+}
+
+test "no interval is offered that a plan couldn't hold" {
+  longest = 9_223_372_036_854_775
+  plan = recording([repeating(hour), repeating(longest / 2)], "2027-04-30")
+  expect offered(plan, :all_schedules) == (:stretch(2), "2027-05-22")
+  expect offered(
+    recording([repeating(hour), repeating(longest / 2 + 1)], "2027-04-30"),
+    :all_schedules,
+  ) is none
 }

@@ -37,8 +37,10 @@ type Draft {
 pub fn parse(text: Str) -> Plan {
   // The lines are read in order, none is left out, and the first mistake is reported with its line.
   spec lines = text.trim_prefix("\u{feff}").lines()
-  claim before Draft.add_line(_, line) {
-    lines.get(Draft.add_line.calls.size) == some(line) and not Draft.add_line failed _
+  claim before Draft.add_line(_, line, number) {
+    lines.get(Draft.add_line.calls.size) == some(line)
+      and number == Draft.add_line.calls.size + 1
+      and not Draft.add_line failed _
   }
 
   claim if succeeds {
@@ -55,9 +57,9 @@ pub fn parse(text: Str) -> Plan {
   claim if fails { Draft.add_line failed _ or missing called }
 
   // Nothing but its lines changes the draft, and it ends with all that each of them put in it.
-  claim before Draft.add_line(so_far, _) { so_far.is_as_read() }
+  claim before Draft.add_line(so_far, _, _) { so_far.is_as_read() }
   claim before Draft.finish(whole) {
-    whole.is_as_read() and every Draft.add_line(so_far, _) returned _ { whole.keeps(so_far) }
+    whole.is_as_read() and every Draft.add_line(so_far, _, _) returned _ { whole.keeps(so_far) }
   }
 
   // The plan is the finished draft, unchanged.
@@ -85,7 +87,7 @@ pub fn parse(text: Str) -> Plan {
     invariant (draft.daily_draw else 0) == read_daily_draw.calls.sum(call => call.result else 0)
     invariant draft.has_room_for_reserve() and not draft.is_needed_too_early()
 
-    draft.add_line(line) catch mistake {
+    draft.add_line(line, index + 1) catch mistake {
       fail InvalidPlan { line: index + 1, message: mistake.message }
     }
   }
@@ -93,7 +95,7 @@ pub fn parse(text: Str) -> Plan {
   draft.finish() catch mistake { fail InvalidPlan { line: none, message: mistake.message } }
 }
 
-fn Draft.add_line(edit self, line: Str) {
+fn Draft.add_line(edit self, line: Str, number: Int) {
   claim @keeps(old self)
 
   // A line with any words is only accepted once it's been read to its end.
@@ -123,7 +125,7 @@ fn Draft.add_line(edit self, line: Str) {
     :transmit => set_once(edit @transmit, read_transmit(edit words), "the cost of a transmission")
     :release => set_once(edit @release, words.cost(), "the cost of the release")
     :cold => @read_cold(edit words)
-    :schedule => @schedules.push(read_schedule(edit words))
+    :schedule => @schedules.push(read_schedule(edit words, number))
     :need => set_once(edit @need, words.date(), "the needed date")
   }
 
@@ -151,7 +153,7 @@ fn hides_a_line(line: Str) -> Bool {
 // Whether it's just as a line left it, or is still empty if no line has been read.
 spec fn Draft.is_as_read(self) -> Bool {
   (Draft.add_line never called and self == Draft {})
-    or any Draft.add_line(left, _) returned _ { self == left }
+    or any Draft.add_line(left, _, _) returned _ { self == left }
 }
 
 spec fn Draft.keeps(self, earlier: Draft) -> Bool {

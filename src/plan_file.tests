@@ -34,13 +34,14 @@ test "every setting is read" {
     batch_size: 8,
     release: one_mah,
     cold: [2500, 2500, 750, 0, 0, 0, 0, 0, 0, 0, 0, 2500],
-    schedules: [repeating(4 * hour)],
+    schedules: [Schedule { ..repeating(4 * hour), line: 7 }],
   }
 }
 
 test "order, comments, blank lines and a Windows editor make no difference" {
   text = "\u{feff}# Tik i Värmland\r\n\r\n" + required_lines.reversed().join("  # why\r\n \r\n")
-  expect parse(text) == parse_with("")
+  expect parse(text)
+    == Plan { ..parse_with(""), schedules: [Schedule { ..repeating(4 * hour), line: 3 }] }
 }
 
 test "a comment can't swallow what looks like the next line" {
@@ -94,10 +95,13 @@ test "a share of the battery is taken of all of it, and rounded up" {
   expect parse(plan.replace("15%", "100%")).reserve == 1_099_999_999_999
 }
 
-test "every schedule is kept, to the second and in order" {
+test "every schedule is kept, to the second, in order and with its line" {
   extra = "schedule test every 1 s starting 23:59:59\nschedule test every 4 h"
-  expect parse_with(extra).schedules
-    == [repeating(4 * hour), repeating(1, 86_399), repeating(4 * hour)]
+  expect parse_with(extra).schedules == [
+    Schedule { ..repeating(4 * hour), line: 7 },
+    Schedule { ..repeating(1, 86_399), line: 8 },
+    Schedule { ..repeating(4 * hour), line: 9 },
+  ]
 }
 
 test "each required line is missed" {

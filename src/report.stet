@@ -49,11 +49,13 @@ fn month_row(plan: Plan, month: Month) -> List<Text> {
   ]
 }
 
+fn shown_name(schedule: Schedule) -> Text { printf.replace_control_chars(schedule.name) }
+
 // A study period that falls outside the collar's life may be a mistyped year, or a study that the
 // battery can't pay for.
 fn period_note(schedule: Schedule, start: Date, release_date: Date) -> Text? {
   :once(first, last) = schedule.season else return none
-  name = printf.replace_control_chars(schedule.name)
+  name = shown_name(schedule)
   if last < start {
     return "schedule {name} ends on {last}, before the collar starts"
   }
@@ -141,10 +143,12 @@ pub fn forecast(plan: Plan, release: Release) -> Text {
   text
 }
 
-fn subject_text(subject: Subject) -> Text {
+fn subject_text(plan: Plan, subject: Subject) -> Text {
   match subject {
     :battery => "battery"
     :transmit => "transmit"
+    :schedule(at) => "{shown_name(plan.schedules[at])} (line {plan.schedules[at].line})"
+    :all_schedules => "all schedules"
   }
 }
 
@@ -152,17 +156,20 @@ fn change_text(change: Change) -> Text {
   match change {
     :capacity(capacity) => "{mah_up(capacity)} mAh"
     :batch_size(size) => "after {size} positions"
+    :interval(_, seconds) if seconds % 3600 == 0 => "every {seconds / 3600} h"
+    :interval(_, seconds) => "every {seconds / 60} min"
+    :stretch(factor) => "intervals times {factor}"
   }
 }
 
-fn remedy_line(remedy: Remedy) -> Text {
-  subject = subject_text(remedy.subject)
+fn remedy_line(plan: Plan, remedy: Remedy) -> Text {
+  subject = subject_text(plan, remedy.subject)
   offer = remedy.offer else return "  {subject}: not enough\n"
   "  {subject}: {change_text(offer.change)}, latest date {offer.latest}\n"
 }
 
 // What follows the forecast if the plan has a needed date.
-pub fn needed_date(verdict: Verdict) -> Text {
+pub fn needed_date(plan: Plan, verdict: Verdict) -> Text {
   // What's spare is rounded down, and a shortfall up.
   claim if verdict.spare >= 0 {
     result
@@ -179,6 +186,6 @@ pub fn needed_date(verdict: Verdict) -> Text {
 
   var text = "\nNeeded date: {verdict.date}, short by {mah_up(-verdict.spare)} mAh\n"
   text.add("One change at a time:\n")
-  for remedy in verdict.remedies { text.add(remedy_line(remedy)) }
+  for remedy in verdict.remedies { text.add(remedy_line(plan, remedy)) }
   text
 }

@@ -42,6 +42,7 @@ test "a schedule's name can't control the terminal" {
   var plan = with_study("2027-03-11", "2027-03-11")
   plan.schedules[0].name = "a\u{1b}[2J"
   expect not ending(plan).contains("\u{1b}")
+  expect not subject_text(plan, :schedule(0)).contains("\u{1b}")
 }
 
 test "the end of the calendar gets a note" {
@@ -78,5 +79,6 @@ test "nor is what's spare on the needed date, or what it's short by" {
   )
 
   verdict = Verdict { date: date("2027-03-01"), spare: line.0, remedies: [] }
-  expect needed_date(verdict).lines()[1] == "Needed date: 2027-03-01, {line.1}"
+  expect needed_date(idle_collar("2027-03-01"), verdict).lines()[1]
+    == "Needed date: 2027-03-01, {line.1}"
 }

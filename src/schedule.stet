@@ -8,8 +8,15 @@ pub type Interval = Int where it >= 1
 pub type SecondOfDay = Int where 0 <= it < seconds_per_day
 pub type DailyCount = Int where 0 <= it <= seconds_per_day
 
-// Asks for a position at `starting` on the season's first day, and then every `interval`.
-pub data Schedule { name: Text, interval: Interval, season: Season, starting: SecondOfDay }
+// Asks for a position at `starting` on the season's first day, and then every `interval`. `line`
+// is where the plan has it, since names needn't differ.
+pub data Schedule {
+  name: Text,
+  line: Int,
+  interval: Interval,
+  season: Season,
+  starting: SecondOfDay,
+}
 
 // Asks for a position at `first`, which counts from one day's midnight, and then every `interval`.
 data Cycle { first: Int, interval: Interval }

@@ -7,14 +7,14 @@ import ./words { Mistake, Words }
 
 const a_leap_year = 2028
 
-pub fn read_schedule(edit words: Words) -> Schedule {
+pub fn read_schedule(edit words: Words, line: Int) -> Schedule {
   name = words.accept_as(word => if word == "every" { none } else { Text(word) })
     else fail words.expected("a name for the schedule")
   words.keyword("every")
   interval = read_interval(edit words)
   season = if words.accept("from") { read_season(edit words) } else { Season.always }
   starting = if words.accept("starting") { read_time_of_day(edit words) } else { 0 }
-  Schedule { name, interval, season, starting }
+  Schedule { name, line, interval, season, starting }
 }
 
 fn read_interval(edit words: Words) -> Interval {

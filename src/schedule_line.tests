@@ -2,7 +2,7 @@ import ./helpers { date, hour, repeating }
 
 fn schedule_of(line: Str) -> Schedule {
   var words = Words(line)
-  schedule = read_schedule(edit words)
+  schedule = read_schedule(edit words, 1)
   words.finish()
   schedule
 }

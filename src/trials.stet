@@ -36,10 +36,17 @@ fn run(edit rows: [List<Trial>], plan: Plan, first: Int, last: Int) {
     if rows.all(row => row.all(trial => trial.is_spent())) { break }
 
     date = Date.from_day_number(number)
-    positions = counter.positions_on(plan.schedules, plan.start, date)
+    as_planned = counter.positions_on(plan.schedules, plan.start, date)
     for edit row in rows {
       for edit trial in row {
-        if not trial.is_spent() { trial.run_day(date, positions) }
+        if trial.is_spent() { continue }
+        positions = if trial.change.keeps_positions_on(plan, date) {
+          as_planned
+        } else {
+          counter.positions_on(trial.plan.schedules, plan.start, date)
+        }
+
+        trial.run_day(date, positions)
       }
     }
   }
