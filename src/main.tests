@@ -123,3 +123,261 @@ test "a reader that goes away ends the tool with 141" with scenarios {
     expect process.wait_for_exit(1m) == 141
   })
 }
+
+// The owner's examples of a needed date.
+const varmland_plan = """
+  # An adult female, collared in Värmland. The figures are made up: take yours from the data sheet.
+  start     2027-02-10
+  battery   13 Ah
+  reserve   15%
+
+  draw      150 uA                       # asleep
+  draw      4 mA for 90 min a day        # VHF beacon
+  position  32 mA for 75 s
+  transmit  350 mA for 40 s after 7 positions
+  release   500 mA for 3 s
+
+  cold      Nov 10%
+  cold      Dec to Feb 25%
+  cold      Mar 12.5%
+
+  schedule  usual   every 4 h
+  schedule  winter  every 1 h     from Feb 15 to Apr 15
+  schedule  denning every 30 min  from 2027-06-01 to 2027-06-30
+
+  """
+
+const varmland_forecast = """
+  Battery: 13000.0 mAh on 2027-02-10, with a reserve of 1950.0 mAh
+
+  Month      Cold  Positions  Transmissions  Used mAh  Left mAh  Over reserve mAh
+  2027-02    +25%        366             52     785.8   12214.2           10264.2
+  2027-03  +12.5%        744            106    1356.6   10857.6            8907.6
+  2027-04       -        450             64     836.9   10020.7            8070.7
+  2027-05       -        186             27     526.6    9494.1            7544.1
+  2027-06       -       1440            206    2049.2    7445.0            5495.0
+  2027-07       -        186             26     522.8    6922.3            4972.3
+  2027-08       -        186             27     526.6    6395.7            4445.7
+  2027-09       -        180             26     509.2    5886.6            3936.6
+  2027-10       -        186             26     522.8    5363.9            3413.9
+  2027-11    +10%        180             26     560.1    4803.9            2853.9
+  2027-12    +25%        186             26     653.4    4150.5            2200.5
+  2028-01    +25%        186             27     658.3    3492.2            1542.2
+  2028-02    +25%        444             63    1024.3    2468.0             518.0
+  2028-03  +12.5%        264             38     483.1    1984.9              34.9
+
+  Days: 396
+  Positions: 5184, with 4 not yet sent at release
+  Transmissions: 740
+  Dropping off: uses 0.5 mAh, and leaves 1984.5 mAh
+
+  Latest safe release date: 2028-03-11
+
+  """
+
+test "the collar in Värmland is safe on March 1, and short on May 31" with scenarios {
+  advice = """
+    Needed date: 2028-05-31, short by 2206.9 mAh
+    One change at a time:
+      battery: 15596.3 mAh, latest date 2028-05-31
+      transmit: after 17 positions, latest date 2028-06-01
+      usual (line 16): not enough
+      winter (line 17): every 4 h, latest date 2028-07-16
+      denning (line 18): not enough
+      all schedules: intervals times 2, latest date 2028-10-24
+
+    """
+  with_tool(() => {
+    expect run_command("-", input: varmland_plan + "need 2028-03-01\n") == CommandResult {
+      stdout: varmland_forecast + "\nNeeded date: 2028-03-01, safe with 471.2 mAh to spare\n",
+    }
+
+    expect run_command("-", input: varmland_plan + "need 2028-05-31\n")
+      == CommandResult { exit_code: 4, stdout: "{varmland_forecast}\n{advice}" }
+  })
+}
+
+test "schedules of the same name are told apart by their lines" with scenarios {
+  plan = """
+    start 2027-05-01
+    need 2027-05-30
+    battery 310 mAh
+    reserve 100 mAh
+    draw 1 mAh a day
+    position 1 mAh
+    transmit 0 mAh after 50 positions
+    schedule wolf every 4 h
+    schedule wolf every 3 h
+    """
+  stdout = """
+    Battery: 310.0 mAh on 2027-05-01, with a reserve of 100.0 mAh
+
+    Month    Cold  Positions  Transmissions  Used mAh  Left mAh  Over reserve mAh
+    2027-05     -        192              3     208.0     102.0               2.0
+
+    Days: 16
+    Positions: 192, with 42 not yet sent at release
+    Transmissions: 3
+    Dropping off: uses 0.0 mAh, and leaves 102.0 mAh
+
+    Latest safe release date: 2027-05-16
+
+    Needed date: 2027-05-30, short by 180.0 mAh
+    One change at a time:
+      battery: 490.0 mAh, latest date 2027-05-30
+      transmit: not enough
+      wolf (line 8): not enough
+      wolf (line 9): every 4 h, latest date 2027-05-30
+      all schedules: intervals times 2, latest date 2027-05-30
+
+    """
+  with_tool(() => {
+    expect run_command("-", input: plan) == CommandResult { exit_code: 4, stdout }
+  })
+}
+
+test "a needed date is short in the cold, though a later date is safe" with scenarios {
+  plan = """
+    start 2027-03-01
+    battery 1000 mAh
+    reserve 100 mAh
+    draw 1 mAh a day
+    position 0 mAh
+    transmit 0 mAh after 7 positions
+    release 850 mAh
+    cold Mar 10%
+    schedule usual every 4 h
+    need 2027-03-31
+    """
+  stdout = """
+    Battery: 1000.0 mAh on 2027-03-01, with a reserve of 100.0 mAh
+
+    Month    Cold  Positions  Transmissions  Used mAh  Left mAh  Over reserve mAh
+    2027-03  +10%        186             26      34.1     965.9             865.9
+    2027-04     -         90             13      15.0     950.9             850.9
+
+    Days: 46
+    Positions: 276, with 3 not yet sent at release
+    Transmissions: 39
+    Dropping off: uses 850.0 mAh, and leaves 100.9 mAh
+
+    Latest safe release date: 2027-04-15
+
+    Needed date: 2027-03-31, short by 69.1 mAh
+    One change at a time:
+      battery: 1069.1 mAh, latest date 2027-06-24
+      transmit: not enough
+      usual (line 9): not enough
+
+    """
+  with_tool(() => {
+    expect run_command("-", input: plan) == CommandResult { exit_code: 4, stdout }
+  })
+}
+
+test "a needed date may leave nothing to spare, and follows the notes" with scenarios {
+  plan = """
+    need 2027-05-01
+    start 2027-05-01
+    battery 110 mAh
+    reserve 100 mAh
+    draw 1 mAh a day
+    position 1 mAh
+    transmit 1 mAh after 3 positions
+    release 1 mAh
+    schedule usual every 4 h
+    schedule den every 30 min from 2027-06-01 to 2027-06-30
+    """
+  stdout = """
+    Battery: 110.0 mAh on 2027-05-01, with a reserve of 100.0 mAh
+
+    Month    Cold  Positions  Transmissions  Used mAh  Left mAh  Over reserve mAh
+    2027-05     -          6              2       9.0     101.0               1.0
+
+    Days: 1
+    Positions: 6, with 0 not yet sent at release
+    Transmissions: 2
+    Dropping off: uses 1.0 mAh, and leaves 100.0 mAh
+
+    Latest safe release date: 2027-05-01
+    Note: schedule den begins on 2027-06-01, after the release date
+
+    Needed date: 2027-05-01, safe with 0.0 mAh to spare
+
+    """
+  with_tool(() => {
+    expect run_command("-", input: plan) == CommandResult { stdout }
+  })
+}
+
+test "a shortfall may be more than any battery" with scenarios {
+  plan = """
+    start 2027-01-01
+    battery 2000 Ah
+    reserve 50%
+    draw 100 Ah a day
+    position 1 mAh
+    transmit 1 mAh after 4 positions
+    schedule usual every 6 h
+    need 2027-12-31
+    """
+  stdout = """
+    Battery: 2000000.0 mAh on 2027-01-01, with a reserve of 1000000.0 mAh
+
+    Month    Cold  Positions  Transmissions  Used mAh   Left mAh  Over reserve mAh
+    2027-01     -         36              9  900045.0  1099955.0           99955.0
+
+    Days: 9
+    Positions: 36, with 0 not yet sent at release
+    Transmissions: 9
+    Dropping off: uses 0.0 mAh, and leaves 1099955.0 mAh
+
+    Latest safe release date: 2027-01-09
+
+    Needed date: 2027-12-31, short by 35501825.0 mAh
+    One change at a time:
+      battery: not enough
+      transmit: not enough
+      usual (line 7): not enough
+
+    """
+  with_tool(() => {
+    expect run_command("-", input: plan) == CommandResult { exit_code: 4, stdout }
+  })
+}
+
+test "a needed date before the start exits with 2" with scenarios {
+  plan = """
+    need 2027-04-30
+    battery 1 Ah
+    start 2027-05-01
+    reserve 10%
+    draw 1 mAh a day
+    position 1 mAh
+    transmit 1 mAh after 7 positions
+    schedule usual every 4 h
+    """
+  with_tool(() => {
+    expect run_command("-", input: plan)
+      == refusal(2, "line 3: the needed date, 2027-04-30, is before the start, 2027-05-01")
+  })
+}
+
+test "a needed date gets no verdict if no date is safe" with scenarios {
+  plan = """
+    start 2027-05-01
+    battery 13 mAh
+    reserve 15%
+    draw 150 uA
+    position 2 mAh
+    transmit 4 mAh after 7 positions
+    schedule usual every 4 h
+    need 2028-05-01
+    """
+  with_tool(() => {
+    expect run_command("-", input: plan) == refusal(
+      1,
+      "no release date is safe: even on 2027-05-01, the charge would end below the reserve",
+    )
+  })
+}
