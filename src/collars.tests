@@ -57,9 +57,11 @@ fn Collar.odd_part(self, limit: Int) -> Int { Int(@odd else 0) * 2_654_435_761 %
 pub fn Collar.capacity(self) -> Int { (2100 - 35 * @battery) * mah + @odd_part(mah) }
 fn Collar.reserve_share(self) -> Int { 100 * @reserve + @odd_part(100) }
 
-pub fn Collar.reserve_charge(self) -> Int {
-  Int((i128(@capacity()) * @reserve_share() + 9999) / 10_000)
+pub fn Collar.share_of(self, capacity: Int) -> Int {
+  Int((i128(capacity) * @reserve_share() + 9999) / 10_000)
 }
+
+pub fn Collar.reserve_charge(self) -> Int { @share_of(@capacity()) }
 
 fn Collar.sleep_load(self) -> Load {
   Load { current: 1000 * (125 + @draw) + @odd_part(1000), duration: 86_400_000 }
@@ -88,6 +90,10 @@ pub fn Collar.penalty(self, month: time.Month) -> Int {
 }
 
 pub fn Collar.recordings(self) -> List<Recording> { [@usual] + @studies.filter_map(study => study) }
+
+pub fn Collar.intervals(self) -> List<Int> {
+  @recordings().map(recording => recording.seconds_apart())
+}
 
 // Day 0 is 2027-01-01, so the second year is a leap year.
 pub fn calendar(day: Int) -> Date {

@@ -43,16 +43,16 @@ fn days_of(edge: Edge, year: time.Year) -> (Int, Int) {
 
 fn day_number(date: Date) -> Int { time.days_between(calendar(0), date) }
 
-// How many different instants are asked for on each day.
-fn positions_by_day(collar: Collar) -> Map<Int, Int> {
+// How many different instants are asked for on each day, with the schedules at these intervals.
+pub fn positions_by_day(collar: Collar, intervals: [Int]) -> Map<Int, Int> {
   var asked = Set<Int>(), by_day = Map<Int, Int>()
-  for recording in collar.recordings() {
+  for at, recording in collar.recordings() {
     for (first, last) in runs(collar, recording.span) {
       var instant = first * 86_400 + recording.first_second()
       while instant < (last + 1) * 86_400 {
         if not asked.has(instant) { by_day.increment(instant.floor_div(86_400)) }
         _ = asked.add(instant)
-        instant += recording.seconds_apart()
+        instant += intervals[at]
       }
     }
   }
@@ -82,17 +82,17 @@ fn notes(collar: Collar, release_day: Int) -> List<Text> {
 }
 
 // A part of a picocoulomb costs a whole one.
-fn in_the_cold(charge: Int, penalty: Int) -> Int {
+pub fn in_the_cold(charge: Int, penalty: Int) -> Int {
   Int((i128(charge) * (10_000 + penalty) + 9999) / 10_000)
 }
 
-fn tenths(count: Int) -> Text { "{count / 10}.{count % 10}" }
-fn down(charge: Int) -> Text { tenths(charge * 10 / mah) }
-fn up(charge: Int) -> Text { tenths((charge * 10).ceil_div(mah)) }
+pub fn tenths(count: Int) -> Text { "{count / 10}.{count % 10}" }
+pub fn down(charge: Int) -> Text { tenths(charge / (mah / 10)) }
+pub fn up(charge: Int) -> Text { tenths(charge.ceil_div(mah / 10)) }
 
 // Returns the forecast's lines with single spaces, or none if no date is safe.
 fn model(collar: Collar) -> List<Text>? {
-  asked = positions_by_day(collar)
+  asked = positions_by_day(collar, collar.intervals())
   reserve = collar.reserve_charge()
   heading: List<Text> = [
     "Battery: {down(collar.capacity())} mAh on {calendar(collar.start)}, with a reserve of {down(reserve)} mAh",
@@ -172,7 +172,7 @@ test "the forecast matches a slow model, in any units" (collar: Collar, style: u
 }
 
 // This one is sure to see a season that runs over New Year, and a leap day.
-fn long_lived(start: DayOfYear) -> Collar {
+pub fn long_lived(start: DayOfYear) -> Collar {
   Collar {
     start,
     battery: 0,
