@@ -1,7 +1,7 @@
 // The changes to a plan that may reach a needed date, and the order in which they're tried.
 import time { Date }
 import ./plan { BatchSize, Plan }
-import ./schedule { Interval, Schedule }
+import ./schedule { Interval, Schedule, instants_asked_for }
 import ./units { Charge, hundred_percent, one_mah, one_second, percent_of }
 
 // What one row of the advice changes.
@@ -86,6 +86,11 @@ pub fn Change.applied_to(self, plan: Plan) -> Plan? {
 // Whether the changed plan is sure to take the same positions on that day, which saves counting
 // them.
 pub fn Change.keeps_positions_on(self, plan: Plan, date: Date) -> Bool {
+  claim if result and @applied_to(plan) is some(changed) {
+    instants_asked_for(changed.schedules, changed.start, date)
+      == instants_asked_for(plan.schedules, plan.start, date)
+  }
+
   match self {
     :capacity(_) | :batch_size(_) => true
     :interval(at, _) => plan.schedules[at].season.days_elapsed(plan.start, date) is none

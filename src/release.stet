@@ -21,8 +21,13 @@ pub spec fn is_safe(plan: Plan, day: Int) -> Bool {
   is_in_service(plan, day) and left_if_released(plan, day) >= plan.reserve
 }
 
-proof fn battery_never_recovers(plan: Plan, day: Int, later: Int) {
-  require plan.start.day_number() <= day <= later <= calendar_end
+pub spec fn is_latest_safe(plan: Plan, date: Date) -> Bool {
+  is_safe(plan, date.day_number())
+    and every later in date.day_number() + 1..=calendar_end { not is_safe(plan, later) }
+}
+
+pub proof fn battery_never_recovers(plan: Plan, day: Int, later: Int) {
+  require plan.start.day_number() - 1 <= day <= later <= calendar_end
   decreases later - day
   claim left_after(plan, later) <= left_after(plan, day)
 
@@ -44,6 +49,7 @@ pub fn latest_safe(plan: Plan) -> Release? {
       and every later in last + 1..=calendar_end { not is_safe(plan, later) }
   }
 
+  claim if result is some(release) { is_latest_safe(plan, release.date) }
   claim if result is none {
     every day in first..=calendar_end { not is_safe(plan, day) }
   }

@@ -3,51 +3,160 @@
 import time { Date }
 import ./change { Change }
 import ./plan { Plan }
-import ./projection { Gauge, calendar_end }
-import ./release { spare_after }
-import ./schedule { Counter, DailyCount }
+import ./projection { Gauge, calendar_end, is_in_service }
+import ./release { battery_never_recovers, is_latest_safe, is_safe, spare_after }
+import ./schedule { Counter, DailyCount, instants_asked_for }
 
 // `latest` is the changed plan's latest safe release date.
 pub data Offer { change: Change, latest: Date }
 
+// Whether the change can be written into the plan, and makes that date safe.
+pub spec fn reaches(plan: Plan, change: Change, date: Date) -> Bool {
+  change.applied_to(plan) is some(changed) and is_safe(changed, date.day_number())
+}
+
+pub spec fn Offer.is_kept(self, plan: Plan, need: Date) -> Bool {
+  reaches(plan, @change, need)
+    and @change.applied_to(plan) is some(changed)
+    and is_latest_safe(changed, @latest)
+}
+
 // `plan` has the change written in, and `latest` is its latest safe date so far.
 type Trial { change: Change, plan: Plan, gauge: Gauge, latest: Date? = none }
 
+// Whether it has run to the end of that day, or stopped before then with no safe date to come.
+spec fn Trial.has_run_through(self, plan: Plan, day: Int) -> Bool {
+  unsafe_from = if @latest is some(date) { date.day_number() + 1 } else { plan.start.day_number() }
+  unsafe_to = if @is_spent() { calendar_end } else { day }
+  @change.applied_to(plan) == some(@plan)
+    and @plan.start == plan.start
+    and (@is_spent() or @gauge.is_projected(@plan, day))
+    and (@latest is none or (unsafe_from <= day + 1 and is_safe(@plan, unsafe_from - 1)))
+    and every later in unsafe_from..=unsafe_to { not is_safe(@plan, later) }
+}
+
 // Returns none if a plan couldn't hold the change.
 fn Trial.of(plan: Plan, change: Change) -> Trial? {
+  claim (result is none) == (change.applied_to(plan) is none)
+  claim if result is some(trial) {
+    trial.change == change and trial.has_run_through(plan, plan.start.day_number() - 1)
+  }
+
   changed = try change.applied_to(plan)
+  spec first = plan.start.day_number()
+  prove if changed.capacity < changed.reserve {
+    every later in first..=calendar_end { not is_safe(changed, later) }
+  } by {
+    prove every later in first..=calendar_end { not is_safe(changed, later) } by {
+      battery_never_recovers(changed, first - 1, later)
+    }
+  }
+
   Trial { change, plan: changed, gauge: Gauge(changed) }
 }
 
 // No later date can be safe, so the trial is over.
 fn Trial.is_spent(self) -> Bool { @gauge.left < @plan.reserve }
 
-fn Trial.run_day(edit self, date: Date, positions: DailyCount) {
+// `as_planned` is the day's positions with no change to the plan.
+fn Trial.run_day(edit self, plan: Plan, date: Date, as_planned: DailyCount, edit counter: Counter) {
+  spec day = date.day_number()
+  proved require is_in_service(plan, day) and @has_run_through(plan, day - 1)
+  proved require as_planned == instants_asked_for(plan.schedules, plan.start, date)
+  claim @has_run_through(plan, day) and @change == old @change
+
+  if @is_spent() { return }
+  positions = if @change.keeps_positions_on(plan, date) {
+    as_planned
+  } else {
+    counter.positions_on(@plan.schedules, @plan.start, date)
+  }
+
   _ = @gauge.run_day(@plan, date, positions)
   if spare_after(@plan, @gauge, date) >= 0 { @latest = date }
+  prove if @is_spent() {
+    every later in day..=calendar_end { not is_safe(@plan, later) }
+  } by {
+    prove every later in day..=calendar_end { not is_safe(@plan, later) } by {
+      battery_never_recovers(@plan, day, later)
+    }
+  }
 }
 
 fn Trial.offer(self) -> Offer? { Offer { change: @change, latest: try @latest } }
 
+// The trials of one row's choices, in order.
+type Row { trials: List<Trial> }
+
+spec fn Row.changes(self) -> [Change] { @trials.map(trial => trial.change) }
+
+spec fn Row.has_run_through(self, plan: Plan, day: Int) -> Bool {
+  every trial in @trials { trial.has_run_through(plan, day) }
+}
+
+fn Row.of(plan: Plan, changes: [Change]) -> Row {
+  claim result.has_run_through(plan, plan.start.day_number() - 1)
+  claim result.changes() == changes.filter(change => change.applied_to(plan) is not none)
+
+  Row { trials: changes.filter_map(change => Trial.of(plan, change)) }
+}
+
+fn Row.run_day(edit self, plan: Plan, date: Date, as_planned: DailyCount, edit counter: Counter) {
+  spec day = date.day_number()
+  proved require is_in_service(plan, day) and @has_run_through(plan, day - 1)
+  proved require as_planned == instants_asked_for(plan.schedules, plan.start, date)
+  claim @has_run_through(plan, day) and @changes() == (old self).changes()
+
+  for done, edit trial in @trials {
+    invariant every at, other in @trials {
+      other.has_run_through(plan, if at < done { day } else { day - 1 })
+        and other.change == (old @trials)[at].change
+    }
+
+    trial.run_day(plan, date, as_planned, edit counter)
+  }
+}
+
+// Drops every trial but the first that makes `need` safe.
+fn Row.keep_first_safe(edit self, plan: Plan, need: Date) {
+  proved require plan.start <= need and @has_run_through(plan, need.day_number())
+  claim @has_run_through(plan, need.day_number())
+  claim @changes().first()
+    == (old self).changes().first_where(change => reaches(plan, change, need))
+
+  prove every trial in @trials { (trial.latest == need) == reaches(plan, trial.change, need) }
+  @trials = if @trials.first_where(trial => trial.latest == need) is some(first) {
+    [copy first]
+  } else {
+    []
+  }
+}
+
 // Runs every trial over the days with these numbers.
-fn run(edit rows: [List<Trial>], plan: Plan, first: Int, last: Int) {
+fn run(edit rows: [Row], plan: Plan, first: Int, last: Int) {
+  proved require plan.start.day_number() <= first <= last + 1 and last <= calendar_end
+  proved require every row in rows { row.has_run_through(plan, first - 1) }
+  claim every at, row in rows {
+    row.has_run_through(plan, last) and row.changes() == (old rows)[at].changes()
+  }
+
   var counter = Counter()
   for number in first..last + 1 {
-    if rows.all(row => row.all(trial => trial.is_spent())) { break }
+    invariant every at, row in rows {
+      row.has_run_through(plan, number - 1) and row.changes() == (old rows)[at].changes()
+    }
+
+    if rows.all(row => row.trials.all(trial => trial.is_spent())) { break }
 
     date = Date.from_day_number(number)
     as_planned = counter.positions_on(plan.schedules, plan.start, date)
-    for edit row in rows {
-      for edit trial in row {
-        if trial.is_spent() { continue }
-        positions = if trial.change.keeps_positions_on(plan, date) {
-          as_planned
-        } else {
-          counter.positions_on(trial.plan.schedules, plan.start, date)
-        }
-
-        trial.run_day(date, positions)
+    for done, edit row in rows {
+      invariant every at, other in rows {
+        other.has_run_through(plan, if at < done { number } else { number - 1 })
+          and other.changes() == (old rows)[at].changes()
       }
+
+      row.run_day(plan, date, as_planned, edit counter)
     }
   }
 }
@@ -56,17 +165,18 @@ fn run(edit rows: [List<Trial>], plan: Plan, first: Int, last: Int) {
 // later choice isn't always cheaper.
 pub fn first_safe(plan: Plan, choices: [List<Change>], need: Date) -> List<Offer?> {
   require plan.start <= need
-
-  var rows = choices.map(changes => changes.filter_map(change => Trial.of(plan, change)))
-  run(edit rows, plan, plan.start.day_number(), need.day_number())
-  for edit row in rows {
-    row = if row.first_where(trial => trial.latest == need) is some(first) {
-      [copy first]
-    } else {
-      []
-    }
+  claim result.size == choices.size
+  claim every at, found in result {
+    found?.change == choices[at].first_where(change => reaches(plan, change, need))
   }
 
+  claim every found in result {
+    if found is some(offer) { offer.is_kept(plan, need) }
+  }
+
+  var rows = choices.map(changes => Row.of(plan, changes))
+  run(edit rows, plan, plan.start.day_number(), need.day_number())
+  for edit row in rows { row.keep_first_safe(plan, need) }
   run(edit rows, plan, need.day_number() + 1, calendar_end)
-  rows.map(row => row.first()?.offer())
+  rows.map(row => row.trials.first()?.offer())
 }
