@@ -42,15 +42,89 @@ const intervals: List<Interval> = [
 // A plan's times are read as milliseconds.
 const longest_interval = Int.max_value() / one_second
 
+// The spec functions say which choices a row has. They take their figures from the requirements,
+// and not from the constants above.
+pub spec fn Subject.allows(self, plan: Plan, change: Change) -> Bool {
+  match change {
+    :capacity(capacity) => self is :battery and capacity % 360_000_000_000 == 0
+    :batch_size(size) => self is :transmit and plan.batch_size < size <= 50
+    :interval(at, seconds) => self == :schedule(at)
+      and at < plan.schedules.size
+      and seconds > plan.schedules[at].interval
+      and (seconds is 60 | 120 | 300 | 600 | 900 | 1200 | 1800
+        or seconds is 3600 | 7200 | 10_800 | 14_400 | 21_600 | 28_800 | 43_200 | 86_400)
+    :stretch(factor) => self is :all_schedules and 2 <= factor <= 12
+  }
+}
+
+// A row's choices go from the least to the greatest.
+pub spec fn Change.amount(self) -> Int {
+  match self {
+    :capacity(capacity) => capacity
+    :batch_size(size) => size
+    :interval(_, seconds) => seconds
+    :stretch(factor) => factor
+  }
+}
+
+// The plan's reserve, if it had that battery.
+pub spec fn reserve_with(plan: Plan, capacity: Int) -> Int {
+  if plan.reserve_share is some(share) { (capacity * share).ceil_div(10_000) } else { plan.reserve }
+}
+
+pub spec fn is_large_enough(plan: Plan, capacity: Int, needed: Int) -> Bool {
+  capacity - reserve_with(plan, capacity) >= needed
+}
+
 pub fn subjects(plan: Plan) -> List<Subject> {
+  spec count = plan.schedules.size
+  claim result.size == if count >= 2 { count + 3 } else { count + 2 }
+  claim result[0] is :battery and result[1] is :transmit
+  claim every at in 0..count { result[at + 2] == :schedule(at) }
+  claim if count >= 2 { result[count + 2] is :all_schedules }
+
   var rows: List<Subject> = [:battery, :transmit]
   for at in 0..plan.schedules.size { rows.push(:schedule(at)) }
   if plan.schedules.size >= 2 { rows.push(:all_schedules) }
   rows
 }
 
+// Whether the plans differ in nothing but their schedules' intervals.
+spec fn is_retimed(plan: Plan, changed: Plan) -> Bool {
+  changed == Plan { ..plan, schedules: changed.schedules }
+    and changed.schedules.size == plan.schedules.size
+    and every at, schedule in changed.schedules {
+      schedule == Schedule { ..plan.schedules[at], interval: schedule.interval }
+    }
+}
+
 // The plan with the change written in, or none if a plan couldn't hold it.
 pub fn Change.applied_to(self, plan: Plan) -> Plan? {
+  // It changes one thing, and leaves the rest as written.
+  claim if result is some(changed) {
+    match self {
+      :capacity(capacity) => changed == Plan { ..plan, capacity, reserve: changed.reserve }
+        and changed.reserve == reserve_with(plan, capacity)
+      :batch_size(batch_size) => changed == Plan { ..plan, batch_size }
+      :interval(at, interval) => is_retimed(plan, changed)
+        and every other, schedule in changed.schedules {
+          schedule.interval == if other == at { interval } else { plan.schedules[other].interval }
+        }
+      :stretch(factor) => is_retimed(plan, changed) and every at, schedule in changed.schedules {
+        schedule.interval == plan.schedules[at].interval * factor
+      }
+    }
+  }
+
+  // It's refused only if the reserve or an interval wouldn't fit.
+  claim (result is none) == match self {
+    :capacity(capacity) => reserve_with(plan, capacity) > capacity
+    :stretch(factor) => any schedule in plan.schedules {
+      schedule.interval * factor * 1000 > Int.max_value()
+    }
+    :batch_size(_) | :interval(_, _) => false
+  }
+
   match self {
     :capacity(capacity) => {
       reserve = if plan.reserve_share is some(share) {
@@ -101,12 +175,37 @@ pub fn Change.keeps_positions_on(self, plan: Plan, date: Date) -> Bool {
 // `needed` is all that the plan as written uses through the needed date, with the drop-off. A
 // battery has too many choices to try, so the first that will do is worked out from that.
 pub fn Subject.choices(self, plan: Plan, needed: i128) -> List<Change> {
+  claim every change in result { @allows(plan, change) }
+  claim every at, change in result {
+    every earlier in result[..at] { earlier.amount() < change.amount() }
+  }
+
+  // No choice is left out, except a battery that's too small or that's larger than one that will
+  // do.
+  claim every change: Change {
+    if @allows(plan, change) {
+      if change is :capacity(capacity) {
+        if is_large_enough(plan, capacity, needed) {
+          result.size == 1
+            and result[0].amount() <= capacity
+            and is_large_enough(plan, result[0].amount(), needed)
+        }
+      } else {
+        result.has(change)
+      }
+    }
+  }
+
   var changes = List<Change>()
   match self {
     :battery => if smallest_battery(plan, needed) is some(capacity) {
       changes.push(:capacity(capacity))
     }
-    :transmit => for size in 1..=max_batch_size {
+    :transmit => for size in 1..max_batch_size + 1 {
+      invariant every done: BatchSize {
+        if plan.batch_size < done < size { changes.has(:batch_size(done)) }
+      }
+
       if size > plan.batch_size { changes.push(:batch_size(size)) }
     }
     :schedule(at) => for interval in intervals {
@@ -121,6 +220,15 @@ pub fn Subject.choices(self, plan: Plan, needed: i128) -> List<Change> {
 // The smallest battery, in whole steps, that has `needed` over its reserve.
 fn smallest_battery(plan: Plan, needed: i128) -> Charge? {
   require needed > 0
+  claim if result is some(capacity) {
+    capacity % battery_step == 0 and is_large_enough(plan, capacity, needed)
+  }
+
+  claim every capacity: Charge {
+    if capacity % battery_step == 0 and is_large_enough(plan, capacity, needed) {
+      result is some(smallest) and smallest <= capacity
+    }
+  }
 
   usable = i128(try Charge.of(needed))
   least = match plan.reserve_share {

@@ -1,12 +1,30 @@
 // Checks the date that the study needs, and says what would reach it.
+part proofs/need
+
 import time { Date }
-import ./change { Subject, subjects }
+import ./change { Change, Subject, is_large_enough, subjects }
 import ./plan { Plan }
-import ./release { is_safe, left_if_released, spare_on }
-import ./trials { Offer, first_safe }
+import ./projection { is_in_service, left_after, positions_through }
+import ./release { battery_never_recovers, is_safe, left_if_released, spare_on }
+import ./trials { Offer, first_safe, reaches }
+import ./units { Charge }
 
 // `offer` is none if no change to the subject is enough.
 pub data Remedy { subject: Subject, offer: Offer? }
+
+// An offer is one of the row's choices and does what it says, and no earlier choice would have
+// done. With no offer, no choice would.
+spec fn Remedy.is_right(self, plan: Plan, date: Date) -> Bool {
+  (@offer is none
+      or (@offer is some(offer)
+        and @subject.allows(plan, offer.change)
+        and offer.is_kept(plan, date)))
+    and every change: Change {
+      if @subject.allows(plan, change) and reaches(plan, change, date) {
+        @offer is some(offer) and offer.change.amount() <= change.amount()
+      }
+    }
+}
 
 // `spare` is the charge over the reserve after dropping off on `date`. It's negative if the day is
 // short, and only then are there remedies.
@@ -23,14 +41,48 @@ pub fn check(plan: Plan) -> Verdict? {
       and verdict.is_safe() == is_safe(plan, verdict.date.day_number())
   }
 
+  claim if result is some(verdict) {
+    verdict.remedies.map(remedy => remedy.subject)
+      == if verdict.is_safe() { [] } else { subjects(plan) }
+  }
+
+  claim if result is some(verdict) {
+    every remedy in verdict.remedies { remedy.is_right(plan, verdict.date) }
+  }
+
   date = try plan.need
   spare = spare_on(plan, date)
   Verdict { date, spare, remedies: if spare < 0 { remedies(plan, date, spare) } else { [] } }
 }
 
 fn remedies(plan: Plan, date: Date, spare: i128) -> List<Remedy> {
+  proved require plan.start <= date
+    and spare == left_if_released(plan, date.day_number()) - plan.reserve
+  claim result.map(remedy => remedy.subject) == subjects(plan)
+  claim every remedy in result { remedy.is_right(plan, date) }
+
   needed = plan.capacity - plan.reserve - spare
+  prove every capacity: Charge {
+    reaches(plan, :capacity(capacity), date) == is_large_enough(plan, capacity, needed)
+  } by {
+    a_battery_only_adds_charge(plan, capacity, date)
+  }
+
   rows = subjects(plan)
-  offers = first_safe(plan, rows.map(subject => subject.choices(plan, needed)), date)
+  choices = rows.map(subject => subject.choices(plan, needed))
+  offers = first_safe(plan, choices, date)
+  prove every at, subject in rows {
+    Remedy { subject, offer: offers[at] }.is_right(plan, date)
+  } by {
+    the_first_is_the_least(plan, choices[at], date)
+    prove every change: Change {
+      if subject.allows(plan, change) and reaches(plan, change, date) {
+        any listed in choices[at] {
+          reaches(plan, listed, date) and listed.amount() <= change.amount()
+        }
+      }
+    }
+  }
+
   List.filled_by(rows.size, at => Remedy { subject: rows[at], offer: offers[at] })
 }
