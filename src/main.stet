@@ -78,7 +78,7 @@ fn main() -> u8 {
     }
   }
 
-  claim if result == 4 { need.check returned some(_) }
+  claim if result == 4 { report.forecast called and need.check returned some(_) }
 
   // A plan that's accepted gets a forecast unless no date is safe, and only that exits with 1.
   claim after plan_file.parse(_) returned plan {

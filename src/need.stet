@@ -2,10 +2,13 @@
 part proofs/need
 
 import time { Date }
-import ./change { Change, Subject, is_large_enough, subjects }
+import ./change { Change, Subject, is_large_enough, reserve_with, subjects }
 import ./plan { Plan }
 import ./projection { is_in_service, left_after, positions_through }
-import ./release { battery_never_recovers, is_safe, left_if_released, spare_on }
+import ./release {
+  a_safe_date_is_paid_for, bare_cost_through, battery_never_recovers, is_safe, left_if_released,
+  spare_on,
+}
 import ./trials { Offer, first_safe, reaches }
 import ./units { Charge }
 
@@ -85,4 +88,30 @@ fn remedies(plan: Plan, date: Date, spare: i128) -> List<Remedy> {
   }
 
   List.filled_by(rows.size, at => Remedy { subject: rows[at], offer: offers[at] })
+}
+
+// The harm, put without the rules of the search: no offer reaches a short date by giving up any of
+// the reserve, or by leaving part of the collar's work unpaid.
+pub proof fn an_offer_keeps_the_reserve(plan: Plan, date: Date, offer: Offer, changed: Plan) {
+  // A plan that was read has the reserve that it asks for, and room for it.
+  require plan.reserve == reserve_with(plan, plan.capacity) and plan.reserve <= plan.capacity
+  require not is_safe(plan, date.day_number()) and offer.is_kept(plan, date)
+  require offer.change.applied_to(plan) == some(changed)
+  claim offer.latest >= date and changed.reserve >= plan.reserve
+  claim bare_cost_through(changed, date.day_number()) + plan.release + plan.reserve
+    <= changed.capacity
+
+  a_safe_date_is_paid_for(changed, date.day_number())
+  if offer.change is :capacity(capacity) {
+    a_battery_only_adds_charge(plan, capacity, date)
+    if plan.reserve_share is some(share) and capacity <= plan.capacity {
+      if share <= 10_000 {
+        prove capacity * (10_000 - share) <= plan.capacity * (10_000 - share)
+      } else {
+        prove plan.capacity == 0
+      }
+    }
+
+    prove capacity > plan.capacity
+  }
 }

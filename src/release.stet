@@ -99,7 +99,7 @@ pub proof fn a_safe_date_is_paid_for(plan: Plan, day: Int) {
   nothing_is_free(plan, day)
 }
 
-spec fn bare_cost_through(plan: Plan, day: Int) -> Int {
+pub spec fn bare_cost_through(plan: Plan, day: Int) -> Int {
   positions = positions_through(plan, day)
   (day - plan.start.day_number() + 1) * plan.daily_draw
     + positions * plan.position

@@ -163,6 +163,12 @@ fn change_text(change: Change) -> Text {
 }
 
 fn remedy_line(plan: Plan, remedy: Remedy) -> Text {
+  claim if remedy.offer is some(offer) {
+    result.ends_with(", latest date {offer.latest}\n")
+  } else {
+    result.ends_with(": not enough\n")
+  }
+
   subject = subject_text(plan, remedy.subject)
   offer = remedy.offer else return "  {subject}: not enough\n"
   "  {subject}: {change_text(offer.change)}, latest date {offer.latest}\n"
@@ -170,14 +176,14 @@ fn remedy_line(plan: Plan, remedy: Remedy) -> Text {
 
 // What follows the forecast if the plan has a needed date.
 pub fn needed_date(plan: Plan, verdict: Verdict) -> Text {
-  // What's spare is rounded down, and a shortfall up.
+  // What's spare is rounded down, and a shortfall up. After a shortfall comes every row, in order.
   claim if verdict.spare >= 0 {
     result
       == "\nNeeded date: {verdict.date}, safe with {decimal.text(tenths_at_most(verdict.spare), 1)} mAh to spare\n"
   } else {
-    result.starts_with(
-      "\nNeeded date: {verdict.date}, short by {decimal.text(tenths_at_least(-verdict.spare), 1)} mAh\n"
-    )
+    result
+      == "\nNeeded date: {verdict.date}, short by {decimal.text(tenths_at_least(-verdict.spare), 1)} mAh\nOne change at a time:\n".bytes
+        + verdict.remedies.flat_map(remedy => remedy_line(plan, remedy).bytes)
   }
 
   if verdict.is_safe() {
