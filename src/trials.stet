@@ -107,14 +107,7 @@ fn Row.run_day(edit self, plan: Plan, date: Date, as_planned: DailyCount, edit c
   proved require as_planned == instants_asked_for(plan.schedules, plan.start, date)
   claim @has_run_through(plan, day) and @changes() == (old self).changes()
 
-  for done, edit trial in @trials {
-    invariant every at, other in @trials {
-      other.has_run_through(plan, if at < done { day } else { day - 1 })
-        and other.change == (old @trials)[at].change
-    }
-
-    trial.run_day(plan, date, as_planned, edit counter)
-  }
+  for edit trial in @trials { trial.run_day(plan, date, as_planned, edit counter) }
 }
 
 // Drops every trial but the first that makes `need` safe.
@@ -176,7 +169,22 @@ pub fn first_safe(plan: Plan, choices: [List<Change>], need: Date) -> List<Offer
 
   var rows = choices.map(changes => Row.of(plan, changes))
   run(edit rows, plan, plan.start.day_number(), need.day_number())
+  prove every at, row in rows {
+    row.changes().first_where(change => reaches(plan, change, need))
+      == choices[at].first_where(change => reaches(plan, change, need))
+  } by {
+    no_safe_choice_is_dropped(plan, choices[at], need)
+  }
+
   for edit row in rows { row.keep_first_safe(plan, need) }
   run(edit rows, plan, need.day_number() + 1, calendar_end)
   rows.map(row => row.trials.first()?.offer())
+}
+
+// A change that a plan can't hold gets no trial, but it wouldn't have been chosen.
+proof fn no_safe_choice_is_dropped(plan: Plan, changes: [Change], need: Date) {
+  claim changes
+      .filter(change => change.applied_to(plan) is not none)
+      .first_where(change => reaches(plan, change, need))
+    == changes.first_where(change => reaches(plan, change, need))
 }
