@@ -1,6 +1,6 @@
 # Wolf Collar Battery Calendar
 
-`collar` reads a wildlife collar's schedules, battery, current draws and cold-weather penalties. It prints the projected charge by month, and the latest date on which the collar can drop off and still have its reserve.
+`collar` reads a wildlife collar's schedules, battery, current draws and cold-weather penalties. It prints the projected charge by month, and the latest date on which the collar can drop off and still have its reserve. Given the date that a study needs, it says whether that's safe, and if not, what would reach it.
 
     stet release -o out/collar
     out/collar examples/varmland.plan
@@ -53,7 +53,36 @@ And its forecast is:
 
     Latest safe release date: 2028-03-11
 
-The last month runs only to the release date. Give `-` in place of a file to read standard input. The exit code is 0 for a forecast, 1 if no date is safe, 2 for a plan that's wrong or can't be read, and 3 if the output couldn't be written.
+The last month runs only to the release date. Give `-` in place of a file to read standard input. The exit code is 0 for a forecast, 1 if no date is safe, 2 for a plan that's wrong or can't be read, 3 if the output couldn't be written, and 4 if the needed date is short.
+
+## Checking a needed date
+Add `need 2028-03-01` to that plan, and the forecast is followed by a verdict on dropping off that very day:
+
+    Needed date: 2028-03-01, safe with 471.2 mAh to spare
+
+What's spare is the charge over the reserve after the drop-off. With `need 2028-05-31`, it's this instead:
+
+    Needed date: 2028-05-31, short by 2206.9 mAh
+    One change at a time:
+      battery: 15596.3 mAh, latest date 2028-05-31
+      transmit: after 17 positions, latest date 2028-06-01
+      usual (line 16): not enough
+      winter (line 17): every 4 h, latest date 2028-07-16
+      denning (line 18): not enough
+      all schedules: intervals times 2, latest date 2028-10-24
+
+The shortfall is how far below the reserve the charge would end if the collar ran on as planned. Each row changes one thing, and leaves the rest of the plan as written. It gives the first of its choices that makes the needed date safe, with the changed plan's latest safe release date.
+
+| Row | Its choices, in order |
+|-|-|
+| battery | Whole steps of 0.1 mAh. A reserve that's a percentage grows with the battery. |
+| transmit | Each number of positions above the plan's own, up to 50. |
+| each schedule | Those of 1, 2, 5, 10, 15, 20 and 30 min, and 1, 2, 3, 4, 6, 8, 12 and 24 h, that are longer than its own interval. Its season and starting time stay. |
+| all schedules, if there are two or more | Every interval times 2, then 3, and so on up to 12. |
+
+**Longer messages may cost more.** The transmit row assumes that a transmission costs the same however many positions it carries. Check the data sheet, write in the cost of the longer message, and run the plan again.
+
+A later choice isn't always cheaper, since it may lose shared positions or move a transmission into the cold. So if you take another than the one that's shown, run the plan again too.
 
 ## Writing a plan
 Write one setting on each line, in any order. `#` begins a comment. A COST is a charge, such as `0.4 mAh`, or a current for a time, such as `32 mA for 45 s`.
@@ -69,6 +98,7 @@ Write one setting on each line, in any order. `#` begins a comment. A COST is a 
 | `release COST` | at most one | The drop-off mechanism. Leave it out if that has its own battery. |
 | `cold Nov 10%` or `cold Dec to Feb 25%` | at most one for each month | All that's used in those months costs this much more. |
 | `schedule NAME every 4 h` | one or more | A cycle of positions. NAME is one word. |
+| `need 2028-05-31` | at most one | The day on which the study needs the collar to drop off. It can't be before the start. |
 
 A schedule's line may go on with these, in this order:
 - `from 2027-06-01 to 2027-06-30` for a single period, or `from Dec 15 to Mar 1` or `from May to Aug` for a season that comes round every year. Both ends are included.
@@ -82,7 +112,11 @@ Schedules add to each other, and those that ask for the same second share one po
 | time | `d`, `h`, `min`, `s`, `ms` |
 | charge | `Ah`, `mAh`, `uAh` or `µAh`, `As`, `mAs`, `C`, `mC` |
 
-Write numbers with a decimal point, and no commas. NOTES.md has the finer rules, and the questions that the spec leaves open.
+Write numbers with a decimal point, and no commas. NOTES.md has the finer rules.
+
+**Cold is a surcharge,** and not lost capacity: at 25%, all that's used in the month costs a quarter more. If your figure is for lost capacity, writing it as it is gives a date that's too late. Write this instead:
+- If the battery delivers 25% less in the cold, all costs a third more, so write `33.34%`. For any other loss, write 100 × loss / (100 − loss), rounded up.
+- If a quarter of the capacity is out of reach until the battery warms up again, leave out the `cold` lines, and raise the reserve by that quarter.
 
 ## What's proved and what's tested
 All that's called proved here holds for every input, in every run that finishes. Overflow is checked at run time, and would stop the program.
@@ -92,6 +126,7 @@ All that's called proved here holds for every input, in every run that finishes.
 - Every line of the input is read, in order, and one with any words is either read to its end or refused. The first one that's refused is reported by its number, and then there's no forecast. Nor is there one if a required setting is missing.
 - Nothing but its lines goes into the plan, and no line changes a setting that an earlier one gave. Every schedule that's read is in the plan, and the daily draw is the sum of all the draws that are read.
 - The finished plan has the other settings just as they were read. A reserve that's a percentage is that share of the whole battery, rounded up to a picocoulomb.
+- A plan whose needed date is before its start is refused.
 
 What a line's words mean is only tested: the units' sizes, which word is which amount, date or time, which setting it goes to, and which lines are mistakes.
 
@@ -106,17 +141,29 @@ What a line's words mean is only tested: the units' sizes, which word is which a
 
 Those claims take the length of a day, and what 100% is, from the same constants as the code. Their values are only tested.
 
+**The needed date.** These are proved of the plan that was read, by the same rules as the release date:
+- It's called safe exactly when dropping off that day leaves the reserve, and what's spare or short is the exact difference.
+- A short date gets all the rows, in order, and a safe one gets none.
+- A change that's offered is one of its row's choices, and alters nothing else in the plan. It makes the needed date safe, and the date that's given with it is the changed plan's latest safe one.
+- No earlier choice that a plan can hold would have done, and a row has no offer only if none would.
+- No offer lowers the reserve. Even worked out in one sum without the cold, the changed plan's days, positions and transmissions to the needed date, the drop-off and the reserve fit in its battery.
+
+Those claims make the change to the plan that was read, and not to its text. That the printed words make the same change when they're written into the file is only tested.
+
 **Printing.** These are proved:
 - The forecast begins with the battery and the reserve, has every month's row and the drop-off, and ends with the release date and then all the notes.
 - Each charge is rounded to 0.1 mAh: up if it's used, and otherwise down.
 - There are as many notes as dated periods that end before the start or run past the release, and one more at the end of the calendar.
+- The verdict has the needed date, and what's spare rounded down or the shortfall rounded up. After a shortfall comes every row, ending with its latest date or with `not enough`.
 - A plan that's accepted gets a forecast unless no date is safe, and only that gives the exit code 1.
-- Once the command line is accepted, the exit code is 0 only if a forecast was made and all of it was printed.
+- Once the command line is accepted, the exit code is 0 or 4 only if a forecast was made and all of it was printed, with the verdict on any needed date. It's 4 just if that date is short, unless the output is lost.
 
-Only tested are the Cold column, the totals of days, positions and transmissions under the table, the wording of the notes and the messages, and the libraries that write out a figure and line up the table.
+Only tested are the Cold column, the totals of days, positions and transmissions under the table, the wording of the notes and the messages, the name, line number and change in a needed date's rows, and the libraries that write out a figure and line up the table.
 
-**The tests.** Besides examples, they generate collars and write each one's plan in mixed units, forms and orders, with uneven amounts, times to the second and seasons that may begin or end on Feb 29. What's read is compared with what was written, to the picocoulomb. Every line of the forecast is compared with a slow model that shares none of the program's code. A word that's spoiled has to be reported with its line. The generated collars start in 2027 and last for up to two years, so other years and longer lives are tried only by examples.
+**The tests.** Besides examples, they generate collars and write each one's plan in mixed units, forms and orders, with uneven amounts, times to the second and seasons that may begin or end on Feb 29. What's read is compared with what was written, to the picocoulomb. Every line of the forecast is compared with a slow model that shares none of the program's code. So are the verdict on a needed date and its rows, and each change that's offered is written back into the plan's text and run again. A word that's spoiled has to be reported with its line. The generated collars start in 2027 and last for up to two years, so other years and longer lives are tried only by examples.
 
 The forecast is only as good as the plan. It knows nothing of self-discharge, slow fixes under trees or repeated transmissions, unless you allow for them in the draws, the costs or the reserve.
 
-A forecast usually takes under a second, even for a battery that lasts to the year 9999, since days that are alike are counted once. That's only tested. It's still slow for a collar that takes a position every few seconds for centuries, on cycles that hardly ever line up the same way, such as 1 s, 3601 s and 3607 s together. That can take an hour or so.
+**Speed** is only tested. A forecast usually takes under a second, even for a battery that lasts to the year 9999, since days that are alike are counted once. A short needed date on a plan of ten years with twenty schedules, none denser than a minute, takes up to about five seconds. Two kinds of plan are slower:
+- Many dense cycles that hardly ever line up the same way, for centuries. Twenty of about a minute each take some 2 seconds a century for the forecast, and more with a needed date.
+- Hundreds of schedules with a needed date that's short. Each schedule's choices are tried with all the others, so the time and memory grow with the square of their number. 300 that run all year take about a minute.
