@@ -1,11 +1,17 @@
 import time
 import ./plan { Plan }
 import ./schedule { Schedule, Interval }
-import ./season { Season }
+import ./season { MonthDay, Season }
 
 pub const hour = 3600
 
 pub fn date(text: Str) -> time.Date { time.Date.parse(text) else panic("{text} isn't a date") }
+
+pub fn period(first: Str, last: Str) -> Season { :once(date(first), date(last)) }
+
+pub fn yearly(first: (time.Month, time.Day), last: (time.Month, time.Day)) -> Season {
+  :yearly(MonthDay { month: first.0, day: first.1 }, MonthDay { month: last.0, day: last.1 })
+}
 
 pub fn repeating(interval: Interval, starting: Int = 0, season: Season = :always) -> Schedule {
   Schedule { name: "test", line: 1, interval, season, starting }

@@ -47,7 +47,9 @@ fn main() -> u8 {
   // A forecast is only made of the plan that was read, with its latest safe release.
   claim before report.forecast(shown, chosen) {
     (any plan_file.parse(_) returned plan { plan == shown })
-      and any release.latest_safe(plan) returned found { plan == shown and found == some(chosen) }
+      and any release.latest_safe(plan) returned outcome {
+        plan == shown and outcome == :found(chosen)
+      }
   }
 
   // A forecast is followed by the verdict on that plan's needed date, if it has one.
@@ -80,15 +82,18 @@ fn main() -> u8 {
 
   claim if result == 4 { report.forecast called and need.check returned some(_) }
 
-  // A plan that's accepted gets a forecast unless no date is safe, and only that exits with 1.
+  // A plan that's accepted gets a forecast unless it has no release date, and only that exits
+  // with 1.
   claim after plan_file.parse(_) returned plan {
-    any release.latest_safe(asked) returned found {
-      asked == plan and (result == 1) == (found is none)
+    any release.latest_safe(asked) returned outcome {
+      asked == plan and (result == 1) == (outcome is not :found(_))
     }
   }
 
-  claim after release.latest_safe(_) returned some(_) { report.forecast called }
-  claim if result == 1 { release.latest_safe returned none }
+  claim after release.latest_safe(_) returned :found(_) { report.forecast called }
+  claim if result == 1 {
+    any release.latest_safe(_) returned outcome { outcome is not :found(_) }
+  }
 
   // Once the command line is accepted, only a forecast exits with 0.
   claim if result == 0 { report.forecast called or cli.read<Options> failed _ }
@@ -112,10 +117,17 @@ fn main() -> u8 {
     return stop(:bad_plan, place + invalid.message)
   }
 
-  latest = release.latest_safe(plan) else return stop(
-    :no_safe_date,
-    "no release date is safe: even on {plan.start}, the charge would end below the reserve",
-  )
+  latest = match release.latest_safe(plan) {
+    :found(chosen) => chosen
+    :out_of_season(battery_alone) => return stop(
+      :no_safe_date,
+      "no safe release date is in the fetch season: the battery alone would allow {battery_alone}",
+    )
+    :never_safe => return stop(
+      :no_safe_date,
+      "no release date is safe: even on {plan.start}, the charge would end below the reserve",
+    )
+  }
 
   var text = report.forecast(plan, latest)
   verdict = need.check(plan)

@@ -162,7 +162,8 @@ fn model(collar: Collar) -> List<Text>? {
 
 fn program(collar: Collar, style: u32 = 0) -> List<Text>? {
   plan = plan_file.parse(plan_lines(collar, style).join("\n"))
-  text = report.forecast(plan, try release.latest_safe(plan))
+  :found(latest) = release.latest_safe(plan) else return none
+  text = report.forecast(plan, latest)
   text.lines().map(line => line.words().list().join(" "))
 }
 

@@ -84,7 +84,7 @@ spec fn Month.shows_the_battery(self, plan: Plan, last_day: Int) -> Bool {
 
 // What a reader takes from the table, which runs from the collar's first month to its release.
 pub proof fn the_rows_follow_the_battery(plan: Plan, release: Release, rows: [Month]) {
-  require latest_safe(plan) == some(release)
+  require latest_safe(plan) == :found(release)
   require by_month(release.days) == rows
 
   spec first_month = month_number(plan.start.year_month())

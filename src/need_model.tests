@@ -200,7 +200,8 @@ test "a change that's written in as printed makes the date safe, and gives the d
     (subject, choice) = change.trim().cut_text(": ")
     edited = written_in(lines, subject, choice else "", collar.intervals())
     expect program(edited)[0].contains(", safe with ")
-    latest = release.latest_safe(plan_file.parse(edited.join("\n"))) else panic("a date is safe")
+    :found(latest) =
+      release.latest_safe(plan_file.parse(edited.join("\n"))) else panic("a date is safe")
     expect "{latest.date}" == shown
   }
 }

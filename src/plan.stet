@@ -1,6 +1,7 @@
 // All that the researchers say about one collar.
 import time { Date }
 import ./schedule { Schedule }
+import ./season { Season }
 import ./units { Charge, Percent }
 
 pub type BatchSize = Int where it >= 1
@@ -17,7 +18,8 @@ pub data Plan {
   release: Charge,        // what it costs to drop off
   cold: [Percent; 12],    // each month's penalty, from January
   schedules: List<Schedule>,
-  need: Date? = none,  // the day on which the study needs the collar to drop off
+  need: Date? = none,       // the day on which the study needs the collar to drop off
+  fetch: Season = :always,  // when a collar that has dropped off can be fetched
 }
 
 pub fn Plan.penalty_in(self, month: time.Month) -> Percent { @cold[month - 1] }

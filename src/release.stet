@@ -8,8 +8,13 @@ import ./projection {
 import ./units { Charge }
 
 // `days` runs from the collar's first day to `date`. `cost` is that of dropping off, and `left` is
-// the charge after it.
-pub data Release { date: Date, cost: Charge, left: Charge, days: List<Day> }
+// the charge after it. `battery_alone` is what the date would be with no fetch season.
+pub data Release { date: Date, cost: Charge, left: Charge, days: List<Day>, battery_alone: Date }
+
+pub type Outcome =
+  | found(Release)
+  | out_of_season(battery_alone: Date)  // the collar can't be fetched on any day that's safe
+  | never_safe
 
 // The charge that's left if the collar runs for the whole of a day, and then drops off.
 pub spec fn left_if_released(plan: Plan, day: Int) -> Int {
@@ -26,6 +31,15 @@ pub spec fn is_latest_safe(plan: Plan, date: Date) -> Bool {
     and every later in date.day_number() + 1..=calendar_end { not is_safe(plan, later) }
 }
 
+pub spec fn can_release(plan: Plan, day: Int) -> Bool {
+  is_safe(plan, day) and plan.fetch.includes(Date.from_day_number(day))
+}
+
+pub spec fn is_release_date(plan: Plan, date: Date) -> Bool {
+  can_release(plan, date.day_number())
+    and every later in date.day_number() + 1..=calendar_end { not can_release(plan, later) }
+}
+
 pub proof fn battery_never_recovers(plan: Plan, day: Int, later: Int) {
   require plan.start.day_number() - 1 <= day <= later <= calendar_end
   decreases later - day
@@ -34,46 +48,63 @@ pub proof fn battery_never_recovers(plan: Plan, day: Int, later: Int) {
   if day < later { battery_never_recovers(plan, day, later - 1) }
 }
 
-// Returns none if the collar can't even run for its first day and drop off.
-pub fn latest_safe(plan: Plan) -> Release? {
+// Finds the latest day that's safe, and on which the collar can be fetched.
+pub fn latest_safe(plan: Plan) -> Outcome {
   spec first = plan.start.day_number()
-  claim if result is some(release) {
+  claim if result is :found(release) {
     last = first + release.days.size - 1
-    is_safe(plan, last)
+    can_release(plan, last)
       and release.date == Date.from_day_number(last)
       and release.left == left_if_released(plan, last)
       and release.cost == left_after(plan, last) - release.left
       and (every at, day in release.days {
         day.is_projected(plan, first + at) and day.left >= plan.reserve
       })
-      and every later in last + 1..=calendar_end { not is_safe(plan, later) }
+      and every later in last + 1..=calendar_end { not can_release(plan, later) }
   }
 
-  claim if result is some(release) { is_latest_safe(plan, release.date) }
-  claim if result is none {
+  claim if result is :found(release) {
+    is_release_date(plan, release.date) and is_latest_safe(plan, release.battery_alone)
+  }
+
+  claim if result is :out_of_season(date) {
+    is_latest_safe(plan, date) and every day in first..=calendar_end { not can_release(plan, day) }
+  }
+
+  claim if result is :never_safe {
     every day in first..=calendar_end { not is_safe(plan, day) }
   }
 
   // Dropping off costs more in the cold, so a safe day can follow an unsafe one. That's why this
   // works back from the end, and doesn't stop at the first day that's unsafe.
-  var days = project(plan)
+  var days = project(plan), passed_over: Date? = none
   prove every later in first + days.size..=calendar_end { not is_safe(plan, later) } by {
     battery_never_recovers(plan, first + days.size, later)
   }
 
   while days.last() is some(day) {
-    // Every day that's been passed over was unsafe, so the first safe one is the latest.
-    invariant every later in first + days.size..=calendar_end { not is_safe(plan, later) }
+    // No day that's been passed over would do, and `passed_over` is the latest that was safe.
+    invariant every later in first + days.size..=calendar_end { not can_release(plan, later) }
+    invariant match passed_over {
+      some(date) => is_latest_safe(plan, date)
+      none => every later in first + days.size..=calendar_end { not is_safe(plan, later) }
+    }
 
     cost = with_penalty(plan, day.date.month, plan.release)
     if cost <= day.left - plan.reserve {
-      return Release { date: day.date, cost: Int(cost), left: day.left - Int(cost), days }
+      battery_alone = passed_over else day.date
+      if plan.fetch.has(day.date) {
+        left = day.left - Int(cost)
+        return :found(Release { date: day.date, cost: Int(cost), left, days, battery_alone })
+      }
+
+      passed_over = battery_alone
     }
 
     _ = days.pop()
   }
 
-  none
+  if passed_over is some(date) { :out_of_season(date) } else { :never_safe }
 }
 
 // The charge over the reserve after dropping off on that very day, which is negative if it's

@@ -1,8 +1,9 @@
-import ./helpers { date, idle_collar, repeating }
+import ./helpers { date, idle_collar, period, repeating, yearly }
+import ./season { Season }
 
 // The release date, and the charge that it leaves.
 fn outcome(plan: Plan) -> (Date, Int)? {
-  release = try latest_safe(plan)
+  :found(release) = latest_safe(plan) else return none
   (release.date, Int(release.left))
 }
 
@@ -37,6 +38,46 @@ test "there may be no safe date" {
   expect outcome(Plan { ..plan, daily_draw: 1001 }) is none
   expect outcome(Plan { ..plan, release: 1001 }) is none
   expect outcome(Plan { ..plan, reserve: 1201 }) is none
+}
+
+// The release date with this fetch season, and the date that the battery alone would allow.
+fn dates(plan: Plan, fetch: Season) -> (Text, Text) {
+  match latest_safe(Plan { ..plan, fetch }) {
+    :found(release) => ("{release.date}", "{release.battery_alone}")
+    :out_of_season(battery_alone) => ("none", "{battery_alone}")
+    :never_safe => ("none", "none")
+  }
+}
+
+test "a date in the fetch season stays, and any other moves back to the season's last day" {
+  plan = Plan { ..idle_collar("2027-03-01"), daily_draw: 100 }
+  expect dates(plan, each(period("2027-03-10", "2027-03-10"), yearly((11, 15), (3, 10))))
+    == ("2027-03-10", "2027-03-10")
+  expect dates(plan, yearly((3, 11), (3, 9))) == ("2027-03-09", "2027-03-10")
+  expect dates(plan, period("2020-01-01", "2027-03-01")) == ("2027-03-01", "2027-03-10")
+  expect outcome(Plan { ..plan, fetch: yearly((3, 2), (3, 4)) }) == (date("2027-03-04"), 800)
+}
+
+test "a date that moves passes over the days that are too cold to drop off on" {
+  var plan = Plan { ..idle_collar("2027-01-01"), daily_draw: 1, release: 400 }
+  plan.cold[2] = 10_000
+  expect dates(plan, :always) == ("2028-06-21", "2028-06-21")
+  expect dates(plan, yearly((2, 1), (3, 31))) == ("2028-02-29", "2028-06-21")
+  expect dates(plan, yearly((3, 1), (3, 31))) == ("2027-03-31", "2028-06-21")
+  expect dates(plan, period("2028-03-01", "2028-03-31")) == ("none", "2028-06-21")
+}
+
+test "a fetch season of only Feb 29 comes in leap years" {
+  leap_day = yearly((2, 29), (2, 29))
+  expect dates(idle_collar("9996-02-29"), leap_day) == ("9996-02-29", "9999-12-31")
+  expect dates(idle_collar("9996-03-01"), leap_day) == ("none", "9999-12-31")
+}
+
+test "the fetch season is only the reason for no date if the battery would allow one" {
+  plan = Plan { ..idle_collar("2027-03-01"), daily_draw: 100 }
+  fetch = each(period("2027-01-01", "2027-02-28"), yearly((3, 11), (2, 28)))
+  expect dates(plan, fetch) == ("none", "2027-03-10")
+  expect dates(Plan { ..plan, release: 901 }, fetch) == ("none", "none")
 }
 
 test "a day may be short though a later one is safe" {

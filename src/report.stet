@@ -76,13 +76,26 @@ spec fn is_partly_missed(schedule: Schedule, start: Date, release_date: Date) ->
     and (last < start or first > release_date or last > release_date)
 }
 
-fn notes(plan: Plan, release_date: Date) -> List<Text> {
+fn notes(plan: Plan, release: Release) -> List<Text> {
   claim result.size
-    == plan.schedules.count(schedule => is_partly_missed(schedule, plan.start, release_date))
-      + if release_date.day_number() == calendar_end { 1 } else { 0 }
+    == Int(release.date != release.battery_alone)
+      + plan.schedules.count(schedule => is_partly_missed(schedule, plan.start, release.date))
+      + if release.date.day_number() == calendar_end { 1 } else { 0 }
 
-  var found = plan.schedules.filter_map(schedule => period_note(schedule, plan.start, release_date))
-  if release_date.day_number() == calendar_end {
+  // If the date moved, the first note gives the date that it moved from.
+  claim if release.date != release.battery_alone {
+    result[0].starts_with("the battery alone would allow {release.battery_alone},")
+  }
+
+  var found = plan.schedules.filter_map(schedule => period_note(schedule, plan.start, release.date))
+  if release.date != release.battery_alone {
+    found.insert(
+      0,
+      "the battery alone would allow {release.battery_alone}, but the collar can't be fetched then",
+    )
+  }
+
+  if release.date.day_number() == calendar_end {
     found.push("the calendar ends here, so the battery may last longer")
   }
 
@@ -99,7 +112,7 @@ pub fn forecast(plan: Plan, release: Release) -> Text {
   )
   claim result.ends_with(
     "\nLatest safe release date: {release.date}\n".bytes
-      + notes(plan, release.date).flat_map(note => "Note: {note}\n".bytes)
+      + notes(plan, release).flat_map(note => "Note: {note}\n".bytes)
   )
 
   // Between them is a table with every month's row.
@@ -131,7 +144,7 @@ pub fn forecast(plan: Plan, release: Release) -> Text {
   text.add("\nLatest safe release date: {release.date}\n")
   spec above_notes = text
   prove appears_at(above_notes, table_text, table_at)
-  remarks = notes(plan, release.date)
+  remarks = notes(plan, release)
   for done, note in remarks {
     invariant text == above_notes.bytes + remarks[..done].flat_map(note => "Note: {note}\n".bytes)
 

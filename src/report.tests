@@ -1,9 +1,9 @@
-import ./helpers { date, hour, idle_collar, repeating }
+import ./helpers { date, hour, idle_collar, period, repeating }
 import ./release { latest_safe }
 
 // What's printed from the release date on.
 fn ending(plan: Plan) -> Text {
-  latest = latest_safe(plan) else panic("these plans have a safe date")
+  :found(latest) = latest_safe(plan) else panic("these plans have a safe date")
   Text(forecast(plan, latest).cut_text("Latest safe release date: ").1 else "")
 }
 
@@ -38,6 +38,29 @@ test "every note is printed, in the plan's order" {
   ]
 }
 
+test "a date that moved into the fetch season gets the first note, and the rest go by it" {
+  plan = Plan {
+    ..with_study("2027-03-05", "2027-03-09"),
+    fetch: period("2027-03-01", "2027-03-08"),
+  }
+
+  expect ending(plan).lines() == [
+    "2027-03-08",
+    "Note: the battery alone would allow 2027-03-10, but the collar can't be fetched then",
+    "Note: schedule test is cut short, as it would run to 2027-03-09",
+  ]
+
+  expect ending(Plan { ..plan, fetch: period("2027-03-10", "2027-03-10") }) == "2027-03-10\n"
+}
+
+test "a date that moved from the end of the calendar isn't said to be its end" {
+  plan = Plan { ..idle_collar("9999-12-01"), fetch: period("9999-12-01", "9999-12-30") }
+  expect ending(plan).lines() == [
+    "9999-12-30",
+    "Note: the battery alone would allow 9999-12-31, but the collar can't be fetched then",
+  ]
+}
+
 test "a schedule's name can't control the terminal" {
   var plan = with_study("2027-03-11", "2027-03-11")
   plan.schedules[0].name = "a\u{1b}[2J"
@@ -64,7 +87,8 @@ test "nor is any figure in a forecast" {
     release: one_mah + 1,
   }
 
-  lines = forecast(plan, latest_safe(plan) else panic("its first day is safe")).lines()
+  :found(latest) = latest_safe(plan) else panic("its first day is safe")
+  lines = forecast(plan, latest).lines()
   expect lines[0] == "Battery: 9.9 mAh on 2027-03-01, with a reserve of 2.0 mAh"
   expect lines[3].words().list() == ["2027-03", "-", "0", "0", "5.1", "4.9", "2.9"]
   expect lines[8] == "Dropping off: uses 1.1 mAh, and leaves 3.9 mAh"

@@ -1,4 +1,4 @@
-// The days on which a schedule runs.
+// The days on which a schedule runs, or a collar can be fetched.
 import time { Date }
 
 // A day that comes round every year. It may be past the end of its month, as Feb 29 often is. Then
@@ -44,6 +44,9 @@ pub spec fn Season.began(self, start: Date, date: Date) -> Int? {
 
   if run.has(today) { run.first } else { none }
 }
+
+// The collar's first day only matters to `always`, which includes every date.
+pub spec fn Season.includes(self, date: Date) -> Bool { @began(date, date) is not none }
 
 // A yearly season misses no day of any year's run.
 pub proof fn every_year_has_its_run(
@@ -108,4 +111,10 @@ pub fn Season.days_elapsed(self, start: Date, date: Date) -> Int? {
     :once(first, last) => if first <= date <= last { time.days_between(first, date) } else { none }
     :yearly(first, last) => yearly_days_elapsed(first, last, date)
   }
+}
+
+pub fn Season.has(self, date: Date) -> Bool {
+  claim result == @includes(date)
+
+  @days_elapsed(date, date) is not none
 }

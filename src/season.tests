@@ -1,8 +1,4 @@
-import ./helpers { date }
-
-fn yearly(first: (time.Month, time.Day), last: (time.Month, time.Day)) -> Season {
-  :yearly(MonthDay { month: first.0, day: first.1 }, MonthDay { month: last.0, day: last.1 })
-}
+import ./helpers { date, yearly }
 
 fn elapsed(season: Season, day: Str) -> Int? { season.days_elapsed(date("2027-02-10"), date(day)) }
 
@@ -50,6 +46,7 @@ fn check_by_walking_the_calendar(first: MonthDay, last: MonthDay) {
         if Date.of(year, month, day) is some(today) {
           if year > 2026 {
             expect Season.yearly(first, last).days_elapsed(today, today) == running
+            expect Season.yearly(first, last).has(today) == (running is not none)
           }
 
           running = running.map(days => days + 1)
