@@ -1,5 +1,5 @@
 import ./change { Change }
-import ./helpers { date, hour, idle_collar, repeating }
+import ./helpers { date, hour, idle_collar, period, repeating, yearly }
 import ./schedule { Schedule }
 import ./units { one_mah }
 
@@ -148,4 +148,24 @@ test "no interval is offered that a plan couldn't hold" {
     recording([repeating(hour), repeating(longest / 2 + 1)], "2027-04-30"),
     :all_schedules,
   ) is none
+}
+
+test "an offer's latest date is in the fetch season" {
+  // With no season, it's 2027-04-10.
+  plan = recording([repeating(hour), repeating(hour, 1)], "2027-03-21")
+  expect offered(Plan { ..plan, fetch: yearly((3, 1), (3, 31)) }, :all_schedules)
+    == (:stretch(2), "2027-03-31")
+  expect offered(Plan { ..plan, fetch: period("2027-03-21", "2027-03-21") }, :all_schedules)
+    == (:stretch(2), "2027-03-21")
+  expect offered(Plan { ..plan, fetch: yearly((4, 5), (3, 25)) }, :all_schedules)
+    == (:stretch(2), "2027-04-10")
+}
+
+test "and passes over the season's days that are too cold to drop off on" {
+  // With a position a day, the drop-off fits in the first March, but not in the second.
+  var plan = Plan { ..recording([repeating(hour * 23)], "2027-03-31"), release: 469 }
+  plan.cold[2] = 10_000
+  expect offered(plan, :schedule(0)) == (:interval(0, 24 * hour), "2028-06-11")
+  expect offered(Plan { ..plan, fetch: yearly((3, 1), (3, 31)) }, :schedule(0))
+    == (:interval(0, 24 * hour), "2027-03-31")
 }

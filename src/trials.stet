@@ -4,10 +4,10 @@ import time { Date }
 import ./change { Change }
 import ./plan { Plan }
 import ./projection { Gauge, calendar_end, is_in_service }
-import ./release { battery_never_recovers, is_latest_safe, is_safe, spare_after }
+import ./release { battery_never_recovers, can_release, is_release_date, is_safe, spare_after }
 import ./schedule { Counter, DailyCount, instants_asked_for }
 
-// `latest` is the changed plan's latest safe release date.
+// `latest` is the changed plan's latest safe release date, which is in the fetch season.
 pub data Offer { change: Change, latest: Date }
 
 // Whether the change can be written into the plan, and makes that date safe.
@@ -18,21 +18,23 @@ pub spec fn reaches(plan: Plan, change: Change, date: Date) -> Bool {
 pub spec fn Offer.is_kept(self, plan: Plan, need: Date) -> Bool {
   reaches(plan, @change, need)
     and @change.applied_to(plan) is some(changed)
-    and is_latest_safe(changed, @latest)
+    and is_release_date(changed, @latest)
 }
 
-// `plan` has the change written in, and `latest` is its latest safe date so far.
+// `plan` has the change written in, and `latest` is its latest safe date in the fetch season so
+// far.
 type Trial { change: Change, plan: Plan, gauge: Gauge, latest: Date? = none }
 
 // Whether it has run to the end of that day, or stopped before then with no safe date to come.
 spec fn Trial.has_run_through(self, plan: Plan, day: Int) -> Bool {
-  unsafe_from = if @latest is some(date) { date.day_number() + 1 } else { plan.start.day_number() }
-  unsafe_to = if @is_spent() { calendar_end } else { day }
+  passed_from = if @latest is some(date) { date.day_number() + 1 } else { plan.start.day_number() }
+  passed_to = if @is_spent() { calendar_end } else { day }
   @change.applied_to(plan) == some(@plan)
     and @plan.start == plan.start
+    and @plan.fetch == plan.fetch
     and (@is_spent() or @gauge.is_projected(@plan, day))
-    and (@latest is none or (unsafe_from <= day + 1 and is_safe(@plan, unsafe_from - 1)))
-    and every later in unsafe_from..=unsafe_to { not is_safe(@plan, later) }
+    and (@latest is none or (passed_from <= day + 1 and can_release(@plan, passed_from - 1)))
+    and every later in passed_from..=passed_to { not can_release(@plan, later) }
 }
 
 // Returns none if a plan couldn't hold the change.
@@ -73,7 +75,7 @@ fn Trial.run_day(edit self, plan: Plan, date: Date, as_planned: DailyCount, edit
   }
 
   _ = @gauge.run_day(@plan, date, positions)
-  if spare_after(@plan, @gauge, date) >= 0 { @latest = date }
+  if spare_after(@plan, @gauge, date) >= 0 and plan.fetch.has(date) { @latest = date }
   prove if @is_spent() {
     every later in day..=calendar_end { not is_safe(@plan, later) }
   } by {
@@ -112,6 +114,7 @@ fn Row.run_day(edit self, plan: Plan, date: Date, as_planned: DailyCount, edit c
 
 // Drops every trial but the first that makes `need` safe.
 fn Row.keep_first_safe(edit self, plan: Plan, need: Date) {
+  proved require plan.fetch.includes(need)
   proved require plan.start <= need and @has_run_through(plan, need.day_number())
   claim @has_run_through(plan, need.day_number())
   claim @changes().first()
@@ -157,7 +160,7 @@ fn run(edit rows: [Row], plan: Plan, first: Int, last: Int) {
 // Returns, for each row of choices, the first that makes `need` safe. Every one is tried, since a
 // later choice isn't always cheaper.
 pub fn first_safe(plan: Plan, choices: [List<Change>], need: Date) -> List<Offer?> {
-  require plan.start <= need
+  require plan.start <= need and plan.fetch.has(need)
   claim result.size == choices.size
   claim every at, found in result {
     found?.change == choices[at].first_where(change => reaches(plan, change, need))
