@@ -20,6 +20,7 @@ import ./report
 //   schedule  usual every 4 h
 //   schedule  winter every 1 h from Feb 15 to Apr 15
 //   need      2028-05-31
+//   fetch     from May to Sep
 data Options {
   plan: cli.FileOrDash,  // the collar's plan, or - for standard input
 }

@@ -111,7 +111,8 @@ test "a plan that's wrong or missing exits with 2, and gets no forecast" with sc
 
 test "the plan in the help can be forecast" with scenarios {
   with_tool(() => {
-    example = run_command("--help").stdout.lines()[4..15].map(line => Text(line))
+    example = run_command("--help").stdout.lines()[4..16].map(line => Text(line))
+    expect example[11].trim() == "fetch     from May to Sep"
     expect run_command("-", input: example.join("\n")).exit_code == 0
   })
 }
@@ -379,5 +380,115 @@ test "a needed date gets no verdict if no date is safe" with scenarios {
       1,
       "no release date is safe: even on 2027-05-01, the charge would end below the reserve",
     )
+  })
+}
+
+// The owner's examples of a fetch season. Their tables begin as the one with no season does.
+fn varmland_before(month: Str) -> Text { Text(varmland_forecast.cut_text(month).0) }
+
+test "the collar in Värmland drops off in September, and a needed date's verdict follows the note"
+    with scenarios {
+  stdout = varmland_before("2027-10") + """
+
+    Days: 233
+    Positions: 3738, with 0 not yet sent at release
+    Transmissions: 534
+    Dropping off: uses 0.5 mAh, and leaves 5886.2 mAh
+
+    Latest safe release date: 2027-09-30
+    Note: the battery alone would allow 2028-03-11, but the collar can't be fetched then
+
+    """
+  with_tool(() => {
+    expect run_command("-", input: varmland_plan + "fetch from May to Sep\n")
+      == CommandResult { stdout }
+    expect run_command("-", input: varmland_plan + "need 2027-08-15\nfetch from May to Sep\n")
+      == CommandResult {
+        stdout: stdout + "\nNeeded date: 2027-08-15, safe with 4717.3 mAh to spare\n",
+      }
+  })
+}
+
+test "a release date on the fetch season's last day stays as it is" with scenarios {
+  with_tool(() => {
+    expect run_command("-", input: varmland_plan + "fetch from Nov 15 to Mar 11\n")
+      == CommandResult { stdout: varmland_forecast }
+  })
+}
+
+test "a date that moves to Feb 29 pays February's penalty for the drop-off" with scenarios {
+  stdout = varmland_before("2028-03") + """
+
+    Days: 385
+    Positions: 4920, with 6 not yet sent at release
+    Transmissions: 702
+    Dropping off: uses 0.6 mAh, and leaves 2467.5 mAh
+
+    Latest safe release date: 2028-02-29
+    Note: the battery alone would allow 2028-03-11, but the collar can't be fetched then
+
+    """
+  with_tool(() => {
+    expect run_command("-", input: varmland_plan + "fetch from Dec 1 to Feb 29\n")
+      == CommandResult { stdout }
+  })
+}
+
+test "a fetch period may cut a month and a study short" with scenarios {
+  stdout = varmland_before("2027-06") + """
+    2027-06       -        480             69     684.4    8809.8            6859.8
+
+    Days: 121
+    Positions: 2226, with 0 not yet sent at release
+    Transmissions: 318
+    Dropping off: uses 0.5 mAh, and leaves 8809.4 mAh
+
+    Latest safe release date: 2027-06-10
+    Note: the battery alone would allow 2028-03-11, but the collar can't be fetched then
+    Note: schedule denning is cut short, as it would run to 2027-06-30
+
+    """
+  with_tool(() => {
+    expect run_command("-", input: varmland_plan + "fetch from 2027-05-01 to 2027-06-10\n")
+      == CommandResult { stdout }
+  })
+}
+
+const short_lived_plan = """
+  start 2027-02-10
+  battery 1 Ah
+  reserve 10%
+  draw 12 mAh a day
+  position 0.5 mAh
+  transmit 3 mAh after 6 positions
+  schedule usual every 4 h
+
+  """
+
+test "a fetch season that leaves no date exits with 1, and is named as the reason" with scenarios {
+  plan = short_lived_plan + "fetch from May to Sep\n"
+  with_tool(() => {
+    for input in [plan, plan + "need 2027-05-01\n"] {
+      expect run_command("-", input: input) == refusal(
+        1,
+        "no safe release date is in the fetch season: the battery alone would allow 2027-03-31",
+      )
+    }
+
+    expect run_command("-", input: plan.replace("10%", "99%")) == refusal(
+      1,
+      "no release date is safe: even on 2027-02-10, the charge would end below the reserve",
+    )
+  })
+}
+
+test "a needed date outside the fetch season, or a second season, exits with 2" with scenarios {
+  with_tool(() => {
+    expect run_command("-", input: varmland_plan + "need 2028-03-01\nfetch from May to Sep\n")
+      == refusal(2, "line 20: the needed date, 2028-03-01, is outside the fetch season")
+    expect run_command(
+      "-",
+      input: short_lived_plan + "fetch from Feb to Mar\nfetch from May to Sep\n",
+    ) == refusal(2, "line 9: the fetch season is given twice")
   })
 }

@@ -2,7 +2,8 @@
 import time { Date }
 import ./plan { BatchSize, Plan }
 import ./schedule { Schedule }
-import ./schedule_line { read_schedule }
+import ./schedule_line { read_schedule, read_season }
+import ./season { Season }
 import ./units { Charge, Percent, hundred_percent, one_day, percent_of }
 import ./words { Mistake, Quantity, Words, checked_charge }
 
@@ -20,6 +21,7 @@ type Setting =
   | cold
   | schedule
   | need
+  | fetch
 
 type Draft {
   start: Date? = none,
@@ -32,6 +34,7 @@ type Draft {
   cold: [Percent?; 12] = [none; 12],
   schedules: List<Schedule> = [],
   need: Date? = none,
+  fetch: Season? = none,
 }
 
 pub fn parse(text: Str) -> Plan {
@@ -67,10 +70,17 @@ pub fn parse(text: Str) -> Plan {
     any Draft.finish(_) returned finished { finished == result }
   }
 
-  // A needed date is never before the start.
+  // A needed date is never before the start, or outside the fetch season.
   claim if succeeds {
-    if result.need is some(need) { result.start <= need }
+    if result.need is some(need) { result.start <= need and result.fetch.includes(need) }
   }
+
+  // A fetch season that's read is the plan's, and with none the collar can always be fetched.
+  claim if succeeds {
+    every read_fetch returned season { result.fetch == season }
+  }
+
+  claim if succeeds and read_fetch never called { result.fetch is :always }
 
   // Every schedule and every draw that's read is in the plan.
   claim if succeeds {
@@ -86,6 +96,7 @@ pub fn parse(text: Str) -> Plan {
   for index, line in text.trim_prefix("\u{feff}").lines() {
     invariant (draft.daily_draw else 0) == read_daily_draw.calls.sum(call => call.result else 0)
     invariant draft.has_room_for_reserve() and not draft.is_needed_too_early()
+    invariant not draft.is_needed_out_of_season()
 
     draft.add_line(line, index + 1) catch mistake {
       fail InvalidPlan { line: index + 1, message: mistake.message }
@@ -127,6 +138,7 @@ fn Draft.add_line(edit self, line: Str, number: Int) {
     :cold => @read_cold(edit words)
     :schedule => @schedules.push(read_schedule(edit words, number))
     :need => set_once(edit @need, words.date(), "the needed date")
+    :fetch => set_once(edit @fetch, read_fetch(edit words), "the fetch season")
   }
 
   words.finish()
@@ -138,6 +150,10 @@ fn Draft.add_line(edit self, line: Str, number: Int) {
 
   if @need is some(need) and @start is some(start) and need < start {
     fail Mistake { message: "the needed date, {need}, is before the start, {start}" }
+  }
+
+  if @need is some(need) and @fetch is some(fetch) and not fetch.has(need) {
+    fail Mistake { message: "the needed date, {need}, is outside the fetch season" }
   }
 }
 
@@ -164,6 +180,7 @@ spec fn Draft.keeps(self, earlier: Draft) -> Bool {
     and (earlier.transmit is none or @transmit == earlier.transmit)
     and (earlier.release is none or @release == earlier.release)
     and (earlier.need is none or @need == earlier.need)
+    and (earlier.fetch is none or @fetch == earlier.fetch)
     and (@daily_draw else 0) >= (earlier.daily_draw else 0)
     and earlier.schedules.is_prefix_of(@schedules)
     and every month in 0..12 {
@@ -209,6 +226,12 @@ fn read_transmit(edit words: Words) -> (Charge, BatchSize) {
     else fail words.expected("a number of positions, from 1 up")
   if not words.accept("position") { words.keyword("positions") }
   (cost, batch_size)
+}
+
+// Reads "from May to Sep" or "from 2028-06-01 to 2028-08-31".
+fn read_fetch(edit words: Words) -> Season {
+  words.keyword("from")
+  read_season(edit words)
 }
 
 // Reads "Nov 10%" or "Dec to Feb 25%".
@@ -278,6 +301,10 @@ spec fn Draft.is_needed_too_early(self) -> Bool {
   @need is some(need) and @start is some(start) and need < start
 }
 
+spec fn Draft.is_needed_out_of_season(self) -> Bool {
+  @need is some(need) and @fetch is some(fetch) and not fetch.includes(need)
+}
+
 // A missing cost would make the battery look better than it is, so none of these has a default.
 fn missing(setting: Setting) -> Mistake {
   Mistake { message: "the plan has no \"{setting.name}\" line" }
@@ -294,6 +321,7 @@ fn Draft.finish(self) -> Plan {
       and result.release == (@release else 0)
       and result.schedules == @schedules
       and result.need == @need
+      and result.fetch == (@fetch else :always)
   }
 
   claim if succeeds {
@@ -338,6 +366,7 @@ fn Draft.finish(self) -> Plan {
     cold,
     schedules: @schedules,
     need: @need,
+    fetch: @fetch else :always,
   }
 }
 

@@ -1,5 +1,5 @@
 import ./collars { Collar, calendar, plan_lines }
-import ./helpers { date, hour, repeating }
+import ./helpers { date, hour, period, repeating, yearly }
 import ./units { one_mah }
 
 const required_lines: List<Text> = [
@@ -89,6 +89,37 @@ test "a needed date before the start is reported at the later of their lines" {
   expect complaint("need 2027-02-09\n\nstart 2027-02-10\ndraw 1 mA", "start") == (9, too_early)
 }
 
+test "a plan may have one fetch season" {
+  expect parse_with("").fetch is :always
+  expect parse_with("fetch from May to Sep").fetch == yearly((5, 1), (9, 31))
+  expect parse_with("fetch from Nov 15 to Mar 1").fetch == yearly((11, 15), (3, 1))
+  expect parse_with("fetch from 2028-06-01 to 2028-08-31").fetch
+    == period("2028-06-01", "2028-08-31")
+  expect complaint("fetch from Jan to Dec\nfetch from Jan to Dec")
+    == (9, "the fetch season is given twice")
+}
+
+test "a fetch season has the same mistakes as a schedule's, and no starting time" {
+  season = each("", "May", "Feb 30 to Mar", "Jun 1 to 2027-07-01", "2027-06-02 to 2027-06-01")
+  expect complaint("fetch from {season}").0 == 8
+  expect complaint("fetch from {season}") == complaint("schedule a every 1 h from {season}")
+  expect complaint("fetch") == (8, `expected "from", but found the end of the line`)
+  expect complaint("fetch May to Sep") == (8, `expected "from", but found "May"`)
+  expect complaint("fetch from May to Sep starting 06:00")
+    == (8, `expected the end of the line, but found "starting"`)
+}
+
+test "a needed date outside the fetch season is reported at the later of their lines" {
+  fetch = each("fetch from May to Sep", "fetch from 2028-05-01 to 2028-09-30")
+  inside = each("2028-05-01", "2028-09-30")
+  expect parse_with("{fetch}\nneed {inside}").need == date(inside)
+
+  outside = each("2028-04-30", "2028-10-01")
+  message = "the needed date, {outside}, is outside the fetch season"
+  expect complaint("{fetch}\nneed {outside}\ndraw 1 mA") == (9, message)
+  expect complaint("need {outside}\n\n{fetch}\nstart 2027-02-10", "start") == (9, message)
+}
+
 test "a share of the battery is taken of all of it, and rounded up" {
   plan = required_lines.join("\n").replace("19 Ah", "1.099999999999 C")
   expect parse(plan).reserve == 165_000_000_000
@@ -134,7 +165,8 @@ test "a penalty covers its months, over New Year too" {
 }
 
 test "a mistake is reported with its line" {
-  settings = "start, battery, reserve, draw, position, transmit, release, cold, schedule, need"
+  settings =
+    "start, battery, reserve, draw, position, transmit, release, cold, schedule, need, fetch"
   expect complaint("shedule a every 1 h")
     == (8, "expected a setting ({settings}), but found \"shedule\"")
   expect complaint("cold Jan 5% Feb 5%") == (8, `expected the end of the line, but found "Feb"`)

@@ -32,7 +32,8 @@ fn read_time_of_day(edit words: Words) -> SecondOfDay {
   moment.ms_since_midnight() / one_second
 }
 
-fn read_season(edit words: Words) -> Season {
+// Reads what follows `from`, which a `fetch` line has too.
+pub fn read_season(edit words: Words) -> Season {
   if words.accept_as(word => Date.parse(word)) is some(first) {
     words.keyword("to")
     last = words.date()
