@@ -108,6 +108,14 @@ fn edge_text(edge: Edge) -> Text {
   }
 }
 
+fn span_text(span: Span) -> Text {
+  match span {
+    :always => ""
+    :once(from, length) => " from {calendar(from)} to {calendar(from + length)}"
+    :yearly(from, to) => " from {edge_text(from)} to {edge_text(to)}"
+  }
+}
+
 fn clock_text(second: Int) -> Text {
   minute = "{(second / 3600).zero_pad(2)}:{(second / 60 % 60).zero_pad(2)}"
   if second % 60 == 0 { minute } else { "{minute}:{(second % 60).zero_pad(2)}" }
@@ -170,19 +178,14 @@ fn Writer.cost(edit self, load: Load) -> Text {
 }
 
 fn Writer.schedule(edit self, name: Str, recording: Recording) -> Text {
-  span = match recording.span {
-    :always => ""
-    :once(from, length) => " from {calendar(from)} to {calendar(from + length)}"
-    :yearly(from, to) => " from {edge_text(from)} to {edge_text(to)}"
-  }
-
+  span = span_text(recording.span)
   interval = @quantity(1000 * recording.seconds_apart(), times)
   "schedule {name} every {interval}{span} starting {clock_text(recording.first_second())}"
 }
 
 // `style` chooses the units, the form of each cost and the order of the lines. The schedules are
 // called s0, s1 and so on, and stay in that order.
-pub fn plan_lines(collar: Collar, style: u32) -> List<Text> {
+pub fn plan_lines(collar: Collar, style: u32, fetch: Span = :always) -> List<Text> {
   var writer = Writer { rng: random.new(style) }
   reserve = if collar.has_fixed_reserve {
     writer.quantity(collar.reserve_charge(), charges)
@@ -208,6 +211,7 @@ pub fn plan_lines(collar: Collar, style: u32) -> List<Text> {
     lines.push("cold {time.month_names[month - 1]} {writer.percentage(collar.penalty(month))}")
   }
 
+  if fetch is not :always { lines.push("fetch{span_text(fetch)}") }
   writer.rng.shuffle(edit lines)
   var at = 0
   for index, recording in collar.recordings() {

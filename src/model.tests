@@ -8,7 +8,7 @@ import ./plan_file
 import ./release
 import ./report
 
-// The first and last days of each run of a schedule.
+// The first and last days of each run of a schedule, or of the fetch season.
 fn runs(collar: Collar, span: Span) -> List<(Int, Int)> {
   match span {
     :always => [(collar.start, 1100)]
@@ -23,6 +23,10 @@ fn runs(collar: Collar, span: Span) -> List<(Int, Int)> {
       )
     }
   }
+}
+
+pub fn can_fetch(collar: Collar, fetch: Span, day: Int) -> Bool {
+  runs(collar, fetch).any(((first, last)) => first <= day <= last)
 }
 
 // The days on which a season would begin and end in that year, if it did so at this edge.
@@ -90,8 +94,10 @@ pub fn tenths(count: Int) -> Text { "{count / 10}.{count % 10}" }
 pub fn down(charge: Int) -> Text { tenths(charge / (mah / 10)) }
 pub fn up(charge: Int) -> Text { tenths(charge.ceil_div(mah / 10)) }
 
-// Returns the forecast's lines with single spaces, or none if no date is safe.
-fn model(collar: Collar) -> List<Text>? {
+// A forecast's lines have single spaces.
+type Answer = forecast(List<Text>) | cant_fetch(battery_alone: Date) | no_safe_date
+
+fn model(collar: Collar, fetch: Span = :always) -> Answer {
   asked = positions_by_day(collar, collar.intervals())
   reserve = collar.reserve_charge()
   heading: List<Text> = [
@@ -102,7 +108,7 @@ fn model(collar: Collar) -> List<Text>? {
 
   var left = collar.capacity(), unsent = 0, all_positions = 0, all_sent = 0
   var rows = Map<Text, Text>(), positions = 0, sent = 0, used = 0
-  var answer: List<Text>? = none, day = Int(collar.start)
+  var forecast: (Int, List<Text>)? = none, last_safe: Int? = none, day = Int(collar.start)
   while left >= reserve {
     today = calendar(day)
     if today.day == 1 {
@@ -139,37 +145,54 @@ fn model(collar: Collar) -> List<Text>? {
     rows[month] = "{month} {cold} {positions} {sent} {up(used)} {down(left)} {down(left - reserve)}"
 
     drop_off = in_the_cold(collar.release_load().charge(), penalty)
-    if left - drop_off >= reserve {
-      answer = heading
-        + rows.values()
-        + [
-          "",
-          "Days: {day - collar.start + 1}",
-          "Positions: {all_positions}, with {unsent} not yet sent at release",
-          "Transmissions: {all_sent}",
-          "Dropping off: uses {up(drop_off)} mAh, and leaves {down(left - drop_off)} mAh",
-          "",
-          "Latest safe release date: {today}",
-        ]
-        + notes(collar, day)
+    if left - drop_off >= reserve { last_safe = day }
+    if left - drop_off >= reserve and can_fetch(collar, fetch, day) {
+      lines = heading + rows.values() + [
+        "",
+        "Days: {day - collar.start + 1}",
+        "Positions: {all_positions}, with {unsent} not yet sent at release",
+        "Transmissions: {all_sent}",
+        "Dropping off: uses {up(drop_off)} mAh, and leaves {down(left - drop_off)} mAh",
+        "",
+        "Latest safe release date: {today}",
+      ]
+      forecast = (day, lines)
     }
 
     day += 1
   }
 
-  answer
+  battery_alone = last_safe else return :no_safe_date
+  (release_day, lines) = forecast else return :cant_fetch(calendar(battery_alone))
+  moved: List<Text> = if release_day == battery_alone {
+    []
+  } else {
+    [
+      "Note: the battery alone would allow {calendar(battery_alone)}, but the collar can't be fetched then",
+    ]
+  }
+
+  :forecast(lines + moved + notes(collar, release_day))
 }
 
-fn program(collar: Collar, style: u32 = 0) -> List<Text>? {
-  plan = plan_file.parse(plan_lines(collar, style).join("\n"))
-  :found(latest) = release.latest_safe(plan) else return none
-  text = report.forecast(plan, latest)
-  text.lines().map(line => line.words().list().join(" "))
+fn program(collar: Collar, style: u32 = 0, fetch: Span = :always) -> Answer {
+  plan = plan_file.parse(plan_lines(collar, style, fetch).join("\n"))
+  match release.latest_safe(plan) {
+    :found(latest) =>
+      :forecast(report.forecast(plan, latest).lines().map(line => line.words().list().join(" ")))
+    :out_of_season(battery_alone) => :cant_fetch(battery_alone)
+    :never_safe => :no_safe_date
+  }
 }
 
 test "the forecast matches a slow model, in any units" (collar: Collar, style: u32) {
   set_time_limit(120s)
   expect program(collar, style) == model(collar)
+}
+
+test "so does one with a fetch season" (collar: Collar, style: u32, fetch: Span) {
+  set_time_limit(120s)
+  expect program(collar, style, fetch) == model(collar, fetch)
 }
 
 // This one is sure to see a season that runs over New Year, and a leap day.
@@ -195,9 +218,9 @@ pub fn long_lived(start: DayOfYear) -> Collar {
 
 test "so does that of a long-lived collar, whenever it starts" {
   collar = long_lived(each(0, 58, 200, 364))
-  expected = model(collar) else panic("this collar has a safe date")
+  :forecast(expected) = model(collar) else panic("this collar has a safe date")
   expect expected.size > 23
-  expect program(collar) == expected
+  expect program(collar) == :forecast(expected)
 }
 
 test "and with a season that begins or ends on Feb 29, in a leap year and a common one" {
@@ -215,7 +238,14 @@ test "and with a note of each kind" {
     collar.studies[index] = Recording { interval: 8, starting: 0, span }
   }
 
-  expected = model(collar) else panic("this collar has a safe date")
+  :forecast(expected) = model(collar) else panic("this collar has a safe date")
   expect expected.count(line => line.starts_with("Note:")) == 3
-  expect program(collar) == expected
+  expect program(collar) == :forecast(expected)
+}
+
+test "and with a fetch season of any month, though some are too cold to drop off in" {
+  collar = Collar { ..long_lived(0), release: 60, cold: [5, 60, 60, 0, 0, 60, 0, 0, 0, 0, 60, 4] }
+  edge: Edge = :month(each(1..=12))
+  fetch: Span = each(:yearly(edge, edge), :yearly(edge, :leap_day))
+  expect program(collar, 0, fetch) == model(collar, fetch)
 }

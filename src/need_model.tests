@@ -1,8 +1,8 @@
 // Compares the verdict on a needed date, from a plan's text to the printed lines, with a slow
 // model. The model lives through the whole of each changed collar, and shares no code with the
 // program.
-import ./collars { Collar, calendar, mah, plan_lines }
-import ./model { down, in_the_cold, long_lived, positions_by_day, tenths, up }
+import ./collars { Collar, Span, calendar, mah, plan_lines }
+import ./model { can_fetch, down, in_the_cold, long_lived, positions_by_day, tenths, up }
 import ./need
 import ./plan_file
 import ./release
@@ -12,15 +12,16 @@ import ./report
 const horizon = 1090
 const last_needed_day = 1040
 
-// What a change can alter. `asked` has each day's positions.
-data Setup { capacity: Int, reserve: Int, batch: Int, asked: Map<Int, Int> }
+// What a change can alter, and the fetch season. `asked` has each day's positions.
+data Setup { capacity: Int, reserve: Int, batch: Int, asked: Map<Int, Int>, fetch: Span }
 
-fn as_planned(collar: Collar) -> Setup {
+fn as_planned(collar: Collar, fetch: Span = :always) -> Setup {
   Setup {
     capacity: collar.capacity(),
     reserve: collar.reserve_charge(),
     batch: collar.batch + 1,
     asked: positions_by_day(collar, collar.intervals()),
+    fetch,
   }
 }
 
@@ -50,7 +51,9 @@ fn latest_day(spare: Map<Int, Int>) -> Int? { spare.keys().filter(day => spare[d
 fn offer(collar: Collar, setup: Setup, day: Int, choice: Str) -> Text? {
   spare = spare_by_day(collar, setup)
   if spare[day] < 0 { return none }
-  "{choice}, latest date {calendar(try latest_day(spare))}"
+  latest = try spare.keys()
+    .last_where(later => spare[later] >= 0 and can_fetch(collar, setup.fetch, later))
+  "{choice}, latest date {calendar(latest)}"
 }
 
 // A larger battery is never worse, so this halves the range until one size is left.
@@ -106,8 +109,8 @@ fn all_schedules_row(collar: Collar, planned: Setup, day: Int) -> Text? {
   none
 }
 
-fn model(collar: Collar, lines: [Text], day: Int) -> List<Text> {
-  planned = as_planned(collar)
+fn model(collar: Collar, lines: [Text], day: Int, fetch: Span = :always) -> List<Text> {
+  planned = as_planned(collar, fetch)
   spare = spare_by_day(collar, planned)[day]
   if spare >= 0 {
     return ["Needed date: {calendar(day)}, safe with {down(spare)} mAh to spare"]
@@ -188,13 +191,7 @@ fn written_in(lines: [Text], subject: Str, choice: Str, intervals: [Int]) -> Lis
   })
 }
 
-test "a change that's written in as printed makes the date safe, and gives the date shown" (
-  collar: Collar,
-  style: u32,
-  overshoot: Overshoot,
-) {
-  set_time_limit(120s)
-  lines = plan_lines(collar, style) + ["need {calendar(needed_day(collar, overshoot))}"]
+fn check_written_in(collar: Collar, lines: [Text]) {
   for row in program(lines) {
     (change, some(shown)) = row.cut_text(", latest date ") else continue
     (subject, choice) = change.trim().cut_text(": ")
@@ -203,5 +200,43 @@ test "a change that's written in as printed makes the date safe, and gives the d
     :found(latest) =
       release.latest_safe(plan_file.parse(edited.join("\n"))) else panic("a date is safe")
     expect "{latest.date}" == shown
+  }
+}
+
+test "a change that's written in as printed makes the date safe, and gives the date shown" (
+  collar: Collar,
+  style: u32,
+  overshoot: Overshoot,
+) {
+  set_time_limit(120s)
+  check_written_in(
+    collar,
+    plan_lines(collar, style) + ["need {calendar(needed_day(collar, overshoot))}"],
+  )
+}
+
+test "with a fetch season, the changes match the model, and give the date shown" (
+  collar: Collar,
+  style: u32,
+  overshoot: Overshoot,
+  fetch: Span,
+) {
+  set_time_limit(120s)
+
+  // It's the season's first day from the one that was drawn, or else its last before that.
+  drawn = needed_day(collar, overshoot)
+  var day = drawn
+  for other in Int(collar.start)..=last_needed_day {
+    if not can_fetch(collar, fetch, other) { continue }
+    day = other
+    if other >= drawn { break }
+  }
+
+  lines = plan_lines(collar, style, fetch) + ["need {calendar(day)}"]
+  if can_fetch(collar, fetch, day) {
+    expect program(lines) == model(collar, lines, day, fetch)
+    check_written_in(collar, lines)
+  } else {
+    expect program(lines) fails plan_file.InvalidPlan { .. }
   }
 }
