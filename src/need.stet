@@ -6,8 +6,8 @@ import ./change { Change, Subject, is_large_enough, reserve_with, subjects }
 import ./plan { Plan }
 import ./projection { is_in_service, left_after, positions_through }
 import ./release {
-  a_safe_date_is_paid_for, bare_cost_through, battery_never_recovers, is_safe, left_if_released,
-  spare_on,
+  a_safe_date_is_paid_for, bare_cost_through, battery_never_recovers, can_release, is_safe,
+  left_if_released, spare_on,
 }
 import ./trials { Offer, first_safe, reaches }
 import ./units { Charge }
@@ -97,9 +97,12 @@ pub proof fn an_offer_keeps_the_reserve(plan: Plan, date: Date, offer: Offer, ch
   require plan.reserve == reserve_with(plan, plan.capacity) and plan.reserve <= plan.capacity
   require not is_safe(plan, date.day_number()) and offer.is_kept(plan, date)
   require offer.change.applied_to(plan) == some(changed)
-  claim offer.latest >= date and changed.reserve >= plan.reserve
+  claim changed.reserve >= plan.reserve
+  claim if plan.fetch.includes(date) { offer.latest >= date }
   claim bare_cost_through(changed, date.day_number()) + plan.release + plan.reserve
     <= changed.capacity
+
+  prove if plan.fetch.includes(date) { can_release(changed, date.day_number()) }
 
   a_safe_date_is_paid_for(changed, date.day_number())
   if offer.change is :capacity(capacity) {

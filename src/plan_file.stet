@@ -97,6 +97,7 @@ pub fn parse(text: Str) -> Plan {
     invariant (draft.daily_draw else 0) == read_daily_draw.calls.sum(call => call.result else 0)
     invariant draft.has_room_for_reserve() and not draft.is_needed_too_early()
     invariant not draft.is_needed_out_of_season()
+    invariant every read_fetch returned season { draft.fetch == some(season) }
 
     draft.add_line(line, index + 1) catch mistake {
       fail InvalidPlan { line: index + 1, message: mistake.message }
