@@ -92,8 +92,14 @@ fn main() -> u8 {
   }
 
   claim after release.latest_safe(_) returned :found(_) { report.forecast called }
+  claim if result == 1 { report.forecast never called }
   claim if result == 1 {
     any release.latest_safe(_) returned outcome { outcome is not :found(_) }
+  }
+
+  // If the fetch season leaves no date, the message ends with the one that the battery would allow.
+  claim after release.latest_safe(_) returned :out_of_season(battery_alone) {
+    any stop(_, message) returned _ { message.ends_with(" {battery_alone}") }
   }
 
   // Once the command line is accepted, only a forecast exits with 0.

@@ -107,6 +107,54 @@ pub fn latest_safe(plan: Plan) -> Outcome {
   if passed_over is some(date) { :out_of_season(date) } else { :never_safe }
 }
 
+// A `fetch` line never makes the release date later, and leaves it alone if it's in the season. The
+// date that the battery alone is said to allow is the one that the plan gets without that line.
+pub proof fn a_fetch_season_never_delays(plan: Plan, outcome: Outcome, without: Outcome) {
+  require latest_safe(plan) == outcome
+  require latest_safe(Plan { ..plan, fetch: :always }) == without
+  claim match outcome {
+    :found(release) => without is :found(usual)
+      and release.battery_alone == usual.date
+      and release.date <= usual.date
+      and (release.date == usual.date) == plan.fetch.includes(usual.date)
+    :out_of_season(battery_alone) => without is :found(usual)
+      and battery_alone == usual.date
+      and not plan.fetch.includes(usual.date)
+    :never_safe => without is :never_safe
+  }
+
+  spec plain = Plan { ..plan, fetch: :always }
+  prove every day in plan.start.day_number()..=calendar_end {
+    can_release(plain, day) == is_safe(plan, day)
+  } by {
+    fetching_uses_no_charge(plan, plain, day)
+  }
+}
+
+proof fn fetching_uses_no_charge(plan: Plan, other: Plan, day: Int) {
+  require other == Plan { ..plan, fetch: other.fetch }
+  decreases day - plan.start.day_number() + 1
+  claim positions_through(other, day) == positions_through(plan, day)
+  claim left_after(other, day) == left_after(plan, day)
+
+  if is_in_service(plan, day) { fetching_uses_no_charge(plan, other, day - 1) }
+}
+
+// The harm, put as a calendar would show it: no release date, be it the forecast's or an offer's,
+// is outside the days that the `fetch` line names.
+pub proof fn the_collar_can_be_fetched(plan: Plan, date: Date) {
+  require is_release_date(plan, date)
+  claim match plan.fetch {
+    :always => true
+    :once(first, last) => first <= date <= last
+    :yearly(first, last) => {
+      (begins, ends) = ((first.month, first.day), (last.month, last.day))
+      today = (date.month, date.day)
+      if begins <= ends { begins <= today <= ends } else { today >= begins or today <= ends }
+    }
+  }
+}
+
 // The charge over the reserve after dropping off on that very day, which is negative if it's
 // unsafe.
 pub fn spare_on(plan: Plan, date: Date) -> i128 {
