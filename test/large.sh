@@ -26,3 +26,9 @@ expect_line 'Latest safe release date: 2036-12-31'
 { costs '2562 Ah'; echo 'schedule usual every 4 h'; } | "$PROGRAM" - > out
 expect_line 'Days: 2912078'
 expect_line 'Latest safe release date: 9999-12-31'
+
+# Its fetch season is its first day, so every later one is passed over.
+{ costs '2562 Ah'; echo 'schedule usual every 4 h'; echo 'fetch from 2027-01-01 to 2027-01-01'; } |
+  "$PROGRAM" - > out
+expect_line 'Latest safe release date: 2027-01-01'
+expect_line "Note: the battery alone would allow 9999-12-31, but the collar can't be fetched then"

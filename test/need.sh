@@ -40,6 +40,14 @@ expect_line "Latest safe release date: ${row##* }" changed
 { costs '19900 mAh' 2036-12-31; drifting 'from 2027-01-01 to 2036-12-31'; } | advise
 [ "$(grep -c 'latest date 9999-12-31$' out)" = 22 ] || { tail -n 25 out; exit 1; }
 
+# With a fetch season, each gets the season's last day in the calendar.
+{
+  costs '19900 mAh' 2037-01-31
+  drifting 'from 2027-01-01 to 2036-12-31'
+  echo 'fetch from Jan to Nov'
+} | advise
+[ "$(grep -c 'latest date 9999-11-30$' out)" = 22 ] || { tail -n 25 out; exit 1; }
+
 # A position every second, which is needed to the end of the calendar, 2,912,078 days away.
 { costs '2562 Ah' 9999-12-31; echo 'schedule burst every 1 s'; } | advise
 expect_line "Needed date: 9999-12-31, short by $((2912078 * 24 - 2562000)).0 mAh"
