@@ -1,6 +1,6 @@
 # Wolf Collar Battery Calendar
 
-`collar` reads a wildlife collar's schedules, battery, current draws and cold-weather penalties. It prints the projected charge by month, and the latest date on which the collar can drop off and still have its reserve. Given the date that a study needs, it says whether that's safe, and if not, what would reach it.
+`collar` reads a wildlife collar's schedules, battery, current draws and cold-weather penalties. It prints the projected charge by month, and the latest date on which the collar can drop off and still have its reserve. That date can be kept to the season when collars can be fetched. Given the date that a study needs, it says whether that's safe, and if not, what would reach it.
 
     stet release -o out/collar
     out/collar examples/varmland.plan
@@ -53,10 +53,18 @@ And its forecast is:
 
     Latest safe release date: 2028-03-11
 
-The last month runs only to the release date. Give `-` in place of a file to read standard input. The exit code is 0 for a forecast, 1 if no date is safe, 2 for a plan that's wrong or can't be read, 3 if the output couldn't be written, and 4 if the needed date is short.
+The last month runs only to the release date. Give `-` in place of a file to read standard input. The exit code is 0 for a forecast, 1 if no date is safe or none in the fetch season is, 2 for a plan that's wrong or can't be read, 3 if the output couldn't be written, and 4 if the needed date is short.
+
+## Dropping off when the collar can be fetched
+Add `fetch from May to Sep` to that plan, and the release date is the latest safe day in that season:
+
+    Latest safe release date: 2027-09-30
+    Note: the battery alone would allow 2028-03-11, but the collar can't be fetched then
+
+The table, the totals, the drop-off and the notes on study periods all go by the new date. A date that's already in the season stays as it is, with no note. If no safe day is in the season, there's no forecast, and the message gives the date that the battery alone would allow.
 
 ## Checking a needed date
-Add `need 2028-03-01` to that plan, and the forecast is followed by a verdict on dropping off that very day:
+Add `need 2028-03-01` to the plan at the top, and the forecast is followed by a verdict on dropping off that very day:
 
     Needed date: 2028-03-01, safe with 471.2 mAh to spare
 
@@ -71,7 +79,7 @@ What's spare is the charge over the reserve after the drop-off. With `need 2028-
       denning (line 18): not enough
       all schedules: intervals times 2, latest date 2028-10-24
 
-The shortfall is how far below the reserve the charge would end if the collar ran on as planned. Each row changes one thing, and leaves the rest of the plan as written. It gives the first of its choices that makes the needed date safe, with the changed plan's latest safe release date.
+The shortfall is how far below the reserve the charge would end if the collar ran on as planned. Each row changes one thing, and leaves the rest of the plan as written. It gives the first of its choices that makes the needed date safe, with the changed plan's latest safe release date, which is in the fetch season if there is one.
 
 | Row | Its choices, in order |
 |-|-|
@@ -98,7 +106,8 @@ Write one setting on each line, in any order. `#` begins a comment. A COST is a 
 | `release COST` | at most one | The drop-off mechanism. Leave it out if that has its own battery. |
 | `cold Nov 10%` or `cold Dec to Feb 25%` | at most one for each month | All that's used in those months costs this much more. |
 | `schedule NAME every 4 h` | one or more | A cycle of positions. NAME is one word. |
-| `need 2028-05-31` | at most one | The day on which the study needs the collar to drop off. It can't be before the start. |
+| `need 2028-05-31` | at most one | The day on which the study needs the collar to drop off. It can't be before the start, or outside the fetch season. |
+| `fetch from May to Sep` | at most one | When a collar can be fetched. It's a yearly season or a single period, written as a schedule's is below. |
 
 A schedule's line may go on with these, in this order:
 - `from 2027-06-01 to 2027-06-30` for a single period, or `from Dec 15 to Mar 1` or `from May to Aug` for a season that comes round every year. Both ends are included.
@@ -126,12 +135,13 @@ All that's called proved here holds for every input, in every run that finishes.
 - Every line of the input is read, in order, and one with any words is either read to its end or refused. The first one that's refused is reported by its number, and then there's no forecast. Nor is there one if a required setting is missing.
 - Nothing but its lines goes into the plan, and no line changes a setting that an earlier one gave. Every schedule that's read is in the plan, and the daily draw is the sum of all the draws that are read.
 - The finished plan has the other settings just as they were read. A reserve that's a percentage is that share of the whole battery, rounded up to a picocoulomb.
-- A plan whose needed date is before its start is refused.
+- A plan whose needed date is before its start, or outside its fetch season, is refused.
 
 What a line's words mean is only tested: the units' sizes, which word is which amount, date or time, which setting it goes to, and which lines are mistakes.
 
 **The forecast.** These are proved of the plan that was read:
-- The release date leaves at least the reserve, after that whole day and the drop-off, and the charge is never below the reserve before then. No later date is safe, up to the end of the year 9999, and a date is always found if there is a safe one.
+- The release date leaves at least the reserve, after that whole day and the drop-off, and the charge is never below the reserve before then. No later date in the fetch season is safe, up to the end of the year 9999, and a date is always found if the season has a safe one. With no `fetch` line, the season is every day.
+- The release date is in the fetch season. A season never makes the date later, and leaves it alone if it's already in the season. The date that the battery alone would allow is the one that the plan gets with no season.
 - Even worked out in one sum without the cold, all the days, positions and transmissions to that date, the drop-off and the reserve fit in the battery.
 - A season runs on just the days from its first to its last, over New Year and around Feb 29 too, and its cycle counts from the day on which it last began.
 - A day's positions are exactly the instants that at least one schedule asks for.
@@ -144,7 +154,7 @@ Those claims take the length of a day, and what 100% is, from the same constants
 **The needed date.** These are proved of the plan that was read, by the same rules as the release date:
 - It's called safe exactly when dropping off that day leaves the reserve, and what's spare or short is the exact difference.
 - A short date gets all the rows, in order, and a safe one gets none.
-- A change that's offered is one of its row's choices, and alters nothing else in the plan. It makes the needed date safe, and the date that's given with it is the changed plan's latest safe one.
+- A change that's offered is one of its row's choices, and alters nothing else in the plan. It makes the needed date safe, and the date that's given with it is the changed plan's latest safe one in the fetch season.
 - No earlier choice that a plan can hold would have done, and a row has no offer only if none would.
 - No offer lowers the reserve. Even worked out in one sum without the cold, the changed plan's days, positions and transmissions to the needed date, the drop-off and the reserve fit in its battery.
 
@@ -153,14 +163,14 @@ Those claims make the change to the plan that was read, and not to its text. Tha
 **Printing.** These are proved:
 - The forecast begins with the battery and the reserve, has every month's row and the drop-off, and ends with the release date and then all the notes.
 - Each charge is rounded to 0.1 mAh: up if it's used, and otherwise down.
-- There are as many notes as dated periods that end before the start or run past the release, and one more at the end of the calendar.
+- There are as many notes as schedules' dated periods that end before the start or run past the release, one more if the release is at the end of the calendar, and one more if the date moved. That one comes first, and has the date that the battery alone would allow.
 - The verdict has the needed date, and what's spare rounded down or the shortfall rounded up. After a shortfall comes every row, ending with its latest date or with `not enough`.
-- A plan that's accepted gets a forecast unless no date is safe, and only that gives the exit code 1.
+- A plan that's accepted gets a forecast unless no date in its fetch season is safe, and only that gives the exit code 1. If the season is the reason, the message ends with the date that the battery alone would allow.
 - Once the command line is accepted, the exit code is 0 or 4 only if a forecast was made and all of it was printed, with the verdict on any needed date. It's 4 just if that date is short, unless the output is lost.
 
 Only tested are the Cold column, the totals of days, positions and transmissions under the table, the wording of the notes and the messages, the name, line number and change in a needed date's rows, and the libraries that write out a figure and line up the table.
 
-**The tests.** Besides examples, they generate collars and write each one's plan in mixed units, forms and orders, with uneven amounts, times to the second and seasons that may begin or end on Feb 29. What's read is compared with what was written, to the picocoulomb. Every line of the forecast is compared with a slow model that shares none of the program's code. So are the verdict on a needed date and its rows, and each change that's offered is written back into the plan's text and run again. A word that's spoiled has to be reported with its line. The generated collars start in 2027 and last for up to two years, so other years and longer lives are tried only by examples.
+**The tests.** Besides examples, they generate collars and write each one's plan in mixed units, forms and orders, with uneven amounts, times to the second and seasons that may begin or end on Feb 29. What's read is compared with what was written, to the picocoulomb. Every line of the forecast is compared with a slow model that shares none of the program's code. So are the verdict on a needed date and its rows, and each change that's offered is written back into the plan's text and run again. Those comparisons are made with and without a generated fetch season. A word that's spoiled has to be reported with its line. The generated collars start in 2027 and last for up to two years, so other years and longer lives are tried only by examples.
 
 The forecast is only as good as the plan. It knows nothing of self-discharge, slow fixes under trees or repeated transmissions, unless you allow for them in the draws, the costs or the reserve.
 
