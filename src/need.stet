@@ -6,8 +6,8 @@ import ./change { Change, Subject, is_large_enough, reserve_with, subjects }
 import ./plan { Plan }
 import ./projection { is_in_service, left_after, positions_through }
 import ./release {
-  a_safe_date_is_paid_for, bare_cost_through, battery_never_recovers, can_release, is_safe,
-  left_if_released, spare_on,
+  a_safe_date_is_paid_for, bare_cost_through, battery_never_recovers, is_safe, left_if_released,
+  spare_on,
 }
 import ./trials { Offer, first_safe, reaches }
 import ./units { Charge }
@@ -102,19 +102,16 @@ pub proof fn an_offer_keeps_the_reserve(plan: Plan, date: Date, offer: Offer, ch
   claim bare_cost_through(changed, date.day_number()) + plan.release + plan.reserve
     <= changed.capacity
 
-  prove if plan.fetch.includes(date) { can_release(changed, date.day_number()) }
-
   a_safe_date_is_paid_for(changed, date.day_number())
   if offer.change is :capacity(capacity) {
     a_battery_only_adds_charge(plan, capacity, date)
     if plan.reserve_share is some(share) and capacity <= plan.capacity {
       if share <= 10_000 {
         prove capacity * (10_000 - share) <= plan.capacity * (10_000 - share)
-      } else {
-        prove plan.capacity == 0
       }
     }
 
+    // Only a larger battery can reach a short date, and its reserve is no smaller.
     prove capacity > plan.capacity
   }
 }

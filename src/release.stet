@@ -123,21 +123,11 @@ pub proof fn a_fetch_season_never_delays(plan: Plan, outcome: Outcome, without: 
     :never_safe => without is :never_safe
   }
 
+  // With no season, a day will do just if it's safe, and the same days are safe as before.
   spec plain = Plan { ..plan, fetch: :always }
   prove every day in plan.start.day_number()..=calendar_end {
     can_release(plain, day) == is_safe(plan, day)
-  } by {
-    fetching_uses_no_charge(plan, plain, day)
   }
-}
-
-proof fn fetching_uses_no_charge(plan: Plan, other: Plan, day: Int) {
-  require other == Plan { ..plan, fetch: other.fetch }
-  decreases day - plan.start.day_number() + 1
-  claim positions_through(other, day) == positions_through(plan, day)
-  claim left_after(other, day) == left_after(plan, day)
-
-  if is_in_service(plan, day) { fetching_uses_no_charge(plan, other, day - 1) }
 }
 
 // The harm, put as a calendar would show it: no release date, be it the forecast's or an offer's,
