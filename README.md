@@ -132,43 +132,50 @@ All that's called proved here holds for every input, in every run that finishes.
 
 **Reading the plan.** These are proved:
 - A number is converted exactly, given the size of its unit. It's refused only if it isn't a plain number of up to 5,000 digits, is too fine or is too large.
-- Every line of the input is read, in order, and one with any words is either read to its end or refused. The first one that's refused is reported by its number, and then there's no forecast. Nor is there one if a required setting is missing.
+- The lines are read in order, and none is skipped. If one is refused, the message has its number, and there's no forecast. Nor is there one if a required setting is missing.
 - Nothing but its lines goes into the plan, and no line changes a setting that an earlier one gave. Every schedule that's read is in the plan, and the daily draw is the sum of all the draws that are read.
 - The finished plan has the other settings just as they were read. A reserve that's a percentage is that share of the whole battery, rounded up to a picocoulomb.
 - A plan whose needed date is before its start, or outside its fetch season, is refused.
 
-What a line's words mean is only tested: the units' sizes, which word is which amount, date or time, which setting it goes to, and which lines are mistakes.
+What a line says is only tested: how it's split into words and a comment, the units' sizes, which word is which amount, date or time, and that each is stored as the right setting. So is which lines are mistakes, such as one with words left over at its end.
 
 **The forecast.** These are proved of the plan that was read:
 - The release date leaves at least the reserve, after that whole day and the drop-off, and the charge is never below the reserve before then. No later date in the fetch season is safe, up to the end of the year 9999, and a date is always found if the season has a safe one. With no `fetch` line, the season is every day.
-- The release date is in the fetch season. A season never makes the date later, and leaves it alone if it's already in the season. The date that the battery alone would allow is the one that the plan gets with no season.
-- Even worked out in one sum without the cold, all the days, positions and transmissions to that date, the drop-off and the reserve fit in the battery.
-- A season runs on just the days from its first to its last, over New Year and around Feb 29 too, and its cycle counts from the day on which it last began.
+- The release date is in the fetch season. A `fetch` line never makes the date later, and leaves it alone if it's already in the season. The date that the battery alone would allow is the one that the plan gets without that line.
+- As a cross-check that leaves out the cold, the battery covers the sum of all the draws, positions and transmissions to the release date, the drop-off and the reserve.
+- A season runs on just the days from its first to its last, over New Year and around Feb 29 too. A schedule's cycle counts from the day on which its season last began.
 - A day's positions are exactly the instants that at least one schedule asks for.
-- The transmissions so far are always the positions so far divided by the set number, rounded down, so no count is lost at midnight or between seasons.
+- The transmissions so far are always the positions so far divided by the number of positions in the `transmit` line, rounded down, so no count is lost at midnight or between seasons.
 - Each day costs its draws, positions and transmissions, plus its month's penalty, rounded up to a picocoulomb.
 - There's one row for each month from the start to the release, in order. It adds up just that month's days, and has the charge at the end of the month, or of the release date in the last row.
 
-Those claims take the length of a day, and what 100% is, from the same constants as the code. Their values are only tested.
+That the program has the right figures for the length of a day and for 100% is only tested.
 
 **The needed date.** These are proved of the plan that was read, by the same rules as the release date:
 - It's called safe exactly when dropping off that day leaves the reserve, and what's spare or short is the exact difference.
-- A short date gets all the rows, in order, and a safe one gets none.
+- A short date gets every row of changes, in order, and a safe one gets none.
 - A change that's offered is one of its row's choices, and alters nothing else in the plan. It makes the needed date safe, and the date that's given with it is the changed plan's latest safe one in the fetch season.
 - No earlier choice that a plan can hold would have done, and a row has no offer only if none would.
-- No offer lowers the reserve. Even worked out in one sum without the cold, the changed plan's days, positions and transmissions to the needed date, the drop-off and the reserve fit in its battery.
+- No offer lowers the reserve, and the changed plan passes the cross-check above on the needed date.
 
-Those claims make the change to the plan that was read, and not to its text. That the printed words make the same change when they're written into the file is only tested.
+That an offer's printed words make that same change, when you write them into the plan, is only tested.
 
 **Printing.** These are proved:
 - The forecast begins with the battery and the reserve, has every month's row and the drop-off, and ends with the release date and then all the notes.
-- Each charge is rounded to 0.1 mAh: up if it's used, and otherwise down.
-- There are as many notes as schedules' dated periods that end before the start or run past the release, one more if the release is at the end of the calendar, and one more if the date moved. That one comes first, and has the date that the battery alone would allow.
+- Each charge in the forecast is rounded to 0.1 mAh: up if it's used, and otherwise down.
+- If the fetch season moved the date, the first note has the date that the battery alone would allow.
+- The number of other notes is right: one for each schedule whose single period ends before the start or after the release, and one if the release is on 9999-12-31.
 - The verdict has the needed date, and what's spare rounded down or the shortfall rounded up. After a shortfall comes every row, ending with its latest date or with `not enough`.
 - A plan that's accepted gets a forecast unless no date in its fetch season is safe, and only that gives the exit code 1. If the season is the reason, the message ends with the date that the battery alone would allow.
-- Once the command line is accepted, the exit code is 0 or 4 only if a forecast was made and all of it was printed, with the verdict on any needed date. It's 4 just if that date is short, unless the output is lost.
+- Once the command line is accepted, an exit code of 0 or 4 means that the whole forecast was printed, with the verdict on any needed date. With 0 that date is safe, and with 4 it's short.
 
-Only tested are the Cold column, the totals of days, positions and transmissions under the table, the wording of the notes and the messages, the name, line number and change in a needed date's rows, and the libraries that write out a figure and line up the table.
+These parts of the printing are only tested:
+- The table's headings, its Cold column, and the totals of days, positions and transmissions under it.
+- What the other notes say, including their names and dates.
+- The name, line number and change in each of a needed date's rows.
+- The rest of each message's wording, and that the message reaches standard error.
+- That the exit code is 3 only when the output couldn't be written.
+- The libraries that write out a figure and line up the table.
 
 **The tests.** Besides examples, they generate collars and write each one's plan in mixed units, forms and orders, with uneven amounts, times to the second and seasons that may begin or end on Feb 29. What's read is compared with what was written, to the picocoulomb. Every line of the forecast is compared with a slow model that shares none of the program's code. So are the verdict on a needed date and its rows, and each change that's offered is written back into the plan's text and run again. Those comparisons are made with and without a generated fetch season. A word that's spoiled has to be reported with its line. The generated collars start in 2027 and last for up to two years, so other years and longer lives are tried only by examples.
 
