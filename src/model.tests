@@ -102,6 +102,7 @@ fn model(collar: Collar, fetch: Span = :always) -> Answer {
   reserve = collar.reserve_charge()
   heading: List<Text> = [
     "Battery: {down(collar.capacity())} mAh on {calendar(collar.start)}, with a reserve of {down(reserve)} mAh",
+    "Schedules counted: {List.filled_by(collar.recordings().size, at => "s{at}").join(", ")}",
     "",
     "Month Cold Positions Transmissions Used mAh Left mAh Over reserve mAh",
   ]

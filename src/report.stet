@@ -103,9 +103,11 @@ fn notes(plan: Plan, release: Release) -> List<Text> {
 }
 
 pub fn forecast(plan: Plan, release: Release) -> Text {
-  // It begins with the battery, and ends with the release date and then every note.
+  // It begins with the battery and the name of every schedule, and ends with the release date and
+  // then every note.
   claim result.starts_with(
-    "Battery: {decimal.text(tenths_at_most(plan.capacity), 1)} mAh on {plan.start}, with a reserve of {decimal.text(tenths_at_most(plan.reserve), 1)} mAh\n"
+    "Battery: {decimal.text(tenths_at_most(plan.capacity), 1)} mAh on {plan.start}, with a reserve of {decimal.text(tenths_at_most(plan.reserve), 1)} mAh\n".bytes
+      + "Schedules counted: {plan.schedules.map(shown_name).join(", ")}\n\n".bytes
   )
   claim result.contains(
     "uses {decimal.text(tenths_at_least(release.cost), 1)} mAh, and leaves {decimal.text(tenths_at_most(release.left), 1)} mAh\n"
