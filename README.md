@@ -29,6 +29,7 @@ That plan is:
 And its forecast is:
 
     Battery: 13000.0 mAh on 2027-02-10, with a reserve of 1950.0 mAh
+    Schedules counted: usual, winter, denning
 
     Month      Cold  Positions  Transmissions  Used mAh  Left mAh  Over reserve mAh
     2027-02    +25%        366             52     785.8   12214.2           10264.2
@@ -54,6 +55,8 @@ And its forecast is:
     Latest safe release date: 2028-03-11
 
 The last month runs only to the release date. Give `-` in place of a file to read standard input. The exit code is 0 for a forecast, 1 if no date is safe or none in the fetch season is, 2 for a plan that's wrong or can't be read, 3 if the output couldn't be written, and 4 if the needed date is short.
+
+**Check the list of schedules. A lost line can't be detected.** If the plan is cut off, or a line is joined to the end of a comment, what's left may be a valid plan with a date that's too late. `Schedules counted` names every schedule that was read, in the plan's order, repeats too. It doesn't show a lost `draw`, `cold` or `release` line, so look for those in the plan itself.
 
 ## Dropping off when the collar can be fetched
 Add `fetch from May to Sep` to that plan, and the release date is the latest safe day in that season:
@@ -161,7 +164,7 @@ That the program has the right figures for the length of a day and for 100% is o
 That an offer's printed words make that same change, when you write them into the plan, is only tested.
 
 **Printing.** These are proved:
-- The forecast begins with the battery and the reserve, has every month's row and the drop-off, and ends with the release date and then all the notes.
+- The forecast begins with the battery, the reserve and the names of just the plan's schedules, in order. It has every month's row and the drop-off, and ends with the release date and then all the notes.
 - Each charge in the forecast is rounded to 0.1 mAh: up if it's used, and otherwise down.
 - If the fetch season moved the date, the first note has the date that the battery alone would allow.
 - The number of other notes is right: one for each schedule whose single period ends before the start or after the release, and one if the release is on 9999-12-31.

@@ -19,6 +19,7 @@ const small_plan = """
 // which is over the reserve until the drop-off is paid for.
 const small_forecast = """
   Battery: 600.0 mAh on 2027-01-30, with a reserve of 60.0 mAh
+  Schedules counted: usual, study
 
   Month      Cold  Positions  Transmissions  Used mAh  Left mAh  Over reserve mAh
   2027-01  +12.5%         12              1      21.2     578.8             518.8
@@ -150,6 +151,7 @@ const varmland_plan = """
 
 const varmland_forecast = """
   Battery: 13000.0 mAh on 2027-02-10, with a reserve of 1950.0 mAh
+  Schedules counted: usual, winter, denning
 
   Month      Cold  Positions  Transmissions  Used mAh  Left mAh  Over reserve mAh
   2027-02    +25%        366             52     785.8   12214.2           10264.2
@@ -212,6 +214,7 @@ test "schedules of the same name are told apart by their lines" with scenarios {
     """
   stdout = """
     Battery: 310.0 mAh on 2027-05-01, with a reserve of 100.0 mAh
+    Schedules counted: wolf, wolf
 
     Month    Cold  Positions  Transmissions  Used mAh  Left mAh  Over reserve mAh
     2027-05     -        192              3     208.0     102.0               2.0
@@ -252,6 +255,7 @@ test "a needed date is short in the cold, though a later date is safe" with scen
     """
   stdout = """
     Battery: 1000.0 mAh on 2027-03-01, with a reserve of 100.0 mAh
+    Schedules counted: usual
 
     Month    Cold  Positions  Transmissions  Used mAh  Left mAh  Over reserve mAh
     2027-03  +10%        186             26      34.1     965.9             865.9
@@ -291,6 +295,7 @@ test "a needed date may leave nothing to spare, and follows the notes" with scen
     """
   stdout = """
     Battery: 110.0 mAh on 2027-05-01, with a reserve of 100.0 mAh
+    Schedules counted: usual, den
 
     Month    Cold  Positions  Transmissions  Used mAh  Left mAh  Over reserve mAh
     2027-05     -          6              2       9.0     101.0               1.0
@@ -324,6 +329,7 @@ test "a shortfall may be more than any battery" with scenarios {
     """
   stdout = """
     Battery: 2000000.0 mAh on 2027-01-01, with a reserve of 1000000.0 mAh
+    Schedules counted: usual
 
     Month    Cold  Positions  Transmissions  Used mAh   Left mAh  Over reserve mAh
     2027-01     -         36              9  900045.0  1099955.0           99955.0

@@ -133,7 +133,8 @@ pub fn forecast(plan: Plan, release: Release) -> Text {
   rows = [headings] + months.map(month => month_row(plan, month))
   table_text = unicode.format_table(rows, [:left, :right, :right, :right, :right, :right, :right])
 
-  var text = "Battery: {mah_down(plan.capacity)} mAh on {plan.start}, with a reserve of {mah_down(plan.reserve)} mAh\n\n"
+  var text = "Battery: {mah_down(plan.capacity)} mAh on {plan.start}, with a reserve of {mah_down(plan.reserve)} mAh\n"
+  text.add("Schedules counted: {plan.schedules.map(shown_name).join(", ")}\n\n")
   spec table_at = text.size
   text.add("{table_text}\n")
   prove appears_at(text, table_text, table_at)

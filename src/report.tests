@@ -64,7 +64,8 @@ test "a date that moved from the end of the calendar isn't said to be its end" {
 test "a schedule's name can't control the terminal" {
   var plan = with_study("2027-03-11", "2027-03-11")
   plan.schedules[0].name = "a\u{1b}[2J"
-  expect not ending(plan).contains("\u{1b}")
+  :found(latest) = latest_safe(plan) else panic("its first day is safe")
+  expect not forecast(plan, latest).contains("\u{1b}")
   expect not subject_text(plan, :schedule(0)).contains("\u{1b}")
 }
 
@@ -90,8 +91,8 @@ test "nor is any figure in a forecast" {
   :found(latest) = latest_safe(plan) else panic("its first day is safe")
   lines = forecast(plan, latest).lines()
   expect lines[0] == "Battery: 9.9 mAh on 2027-03-01, with a reserve of 2.0 mAh"
-  expect lines[3].words().list() == ["2027-03", "-", "0", "0", "5.1", "4.9", "2.9"]
-  expect lines[8] == "Dropping off: uses 1.1 mAh, and leaves 3.9 mAh"
+  expect lines[4].words().list() == ["2027-03", "-", "0", "0", "5.1", "4.9", "2.9"]
+  expect lines[9] == "Dropping off: uses 1.1 mAh, and leaves 3.9 mAh"
 }
 
 test "nor is what's spare on the needed date, or what it's short by" {
