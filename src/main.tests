@@ -118,6 +118,14 @@ test "the plan in the help can be forecast" with scenarios {
   })
 }
 
+test "the help says what cold means, and where to read more" with scenarios {
+  with_tool(() => {
+    help = run_command("--help").stdout
+    expect help.contains("Cold is a surcharge, and not lost capacity")
+      and help.contains("README.md")
+  })
+}
+
 test "a reader that goes away ends the tool with 141" with scenarios {
   with_tool(() => {
     process = start_command("plan")
@@ -188,6 +196,7 @@ test "the collar in Värmland is safe on March 1, and short on May 31" with scen
       winter (line 17): every 4 h, latest date 2028-07-16
       denning (line 18): not enough
       all schedules: intervals times 2, latest date 2028-10-24
+    Note: the transmit row assumes that a longer message costs no more
 
     """
   with_tool(() => {
