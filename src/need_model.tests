@@ -116,9 +116,10 @@ fn model(collar: Collar, lines: [Text], day: Int, fetch: Span = :always) -> List
     return ["Needed date: {calendar(day)}, safe with {down(spare)} mAh to spare"]
   }
 
+  transmit = transmit_row(collar, planned, day)
   var rows: List<(Text, Text?)> = [
     ("battery", battery_row(collar, planned, day)),
-    ("transmit", transmit_row(collar, planned, day)),
+    ("transmit", transmit),
   ]
 
   for index, line in lines {
@@ -131,8 +132,12 @@ fn model(collar: Collar, lines: [Text], day: Int, fetch: Span = :always) -> List
     rows.push(("all schedules", all_schedules_row(collar, planned, day)))
   }
 
-  ["Needed date: {calendar(day)}, short by {up(-spare)} mAh", "One change at a time:"]
-    + rows.map(((subject, row)) => "  {subject}: {row else "not enough"}")
+  var advice = rows.map(((subject, row)) => "  {subject}: {row else "not enough"}")
+  if transmit is not none {
+    advice.push("Note: the transmit row assumes that a longer message costs no more")
+  }
+
+  ["Needed date: {calendar(day)}, short by {up(-spare)} mAh", "One change at a time:"] + advice
 }
 
 fn program(lines: [Text]) -> List<Text> {

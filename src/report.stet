@@ -190,9 +190,18 @@ fn remedy_line(plan: Plan, remedy: Remedy) -> Text {
   "  {subject}: {change_text(offer.change)}, latest date {offer.latest}\n"
 }
 
+spec fn transmit_warning(verdict: Verdict) -> [u8] {
+  if any remedy in verdict.remedies { remedy.subject is :transmit and remedy.offer is not none } {
+    "Note: the transmit row assumes that a longer message costs no more\n".bytes
+  } else {
+    []
+  }
+}
+
 // What follows the forecast if the plan has a needed date.
 pub fn needed_date(plan: Plan, verdict: Verdict) -> Text {
-  // What's spare is rounded down, and a shortfall up. After a shortfall comes every row, in order.
+  // What's spare is rounded down, and a shortfall up. After a shortfall comes every row, in order,
+  // and then a warning just if a longer message is offered.
   claim if verdict.spare >= 0 {
     result
       == "\nNeeded date: {verdict.date}, safe with {decimal.text(tenths_at_most(verdict.spare), 1)} mAh to spare\n"
@@ -200,6 +209,7 @@ pub fn needed_date(plan: Plan, verdict: Verdict) -> Text {
     result
       == "\nNeeded date: {verdict.date}, short by {decimal.text(tenths_at_least(-verdict.spare), 1)} mAh\nOne change at a time:\n".bytes
         + verdict.remedies.flat_map(remedy => remedy_line(plan, remedy).bytes)
+        + transmit_warning(verdict)
   }
 
   if verdict.is_safe() {
