@@ -81,6 +81,7 @@ What's spare is the charge over the reserve after the drop-off. With `need 2028-
       winter (line 17): every 4 h, latest date 2028-07-16
       denning (line 18): not enough
       all schedules: intervals times 2, latest date 2028-10-24
+    Note: the transmit row assumes that a longer message costs no more
 
 The shortfall is how far below the reserve the charge would end if the collar ran on as planned. Each row changes one thing, and leaves the rest of the plan as written. It gives the first of its choices that makes the needed date safe, with the changed plan's latest safe release date, which is in the fetch season if there is one.
 
@@ -91,7 +92,7 @@ The shortfall is how far below the reserve the charge would end if the collar ra
 | each schedule | Those of 1, 2, 5, 10, 15, 20 and 30 min, and 1, 2, 3, 4, 6, 8, 12 and 24 h, that are longer than its own interval. Its season and starting time stay. |
 | all schedules, if there are two or more | Every interval times 2, then 3, and so on up to 12. |
 
-**Longer messages may cost more.** The transmit row assumes that a transmission costs the same however many positions it carries. Check the data sheet, write in the cost of the longer message, and run the plan again.
+**Longer messages may cost more.** The transmit row assumes that a transmission costs the same however many positions it carries, and a note says so whenever that row has an offer. Check the data sheet, write in the cost of the longer message, and run the plan again.
 
 A later choice isn't always cheaper, since it may lose shared positions or move a transmission into the cold. So if you take another than the one that's shown, run the plan again too.
 
@@ -168,7 +169,7 @@ That an offer's printed words make that same change, when you write them into th
 - Each charge in the forecast is rounded to 0.1 mAh: up if it's used, and otherwise down.
 - If the fetch season moved the date, the first note has the date that the battery alone would allow.
 - The number of other notes is right: one for each schedule whose single period ends before the start or after the release, and one if the release is on 9999-12-31.
-- The verdict has the needed date, and what's spare rounded down or the shortfall rounded up. After a shortfall comes every row, ending with its latest date or with `not enough`.
+- The verdict has the needed date, and what's spare rounded down or the shortfall rounded up. After a shortfall comes every row, ending with its latest date or with `not enough`, and then the note on longer messages just if the transmit row has an offer.
 - A plan that's accepted gets a forecast unless no date in its fetch season is safe, and only that gives the exit code 1. If the season is the reason, the message ends with the date that the battery alone would allow.
 - Once the command line is accepted, an exit code of 0 or 4 means that the whole forecast was printed, with the verdict on any needed date. With 0 that date is safe, and with 4 it's short.
 

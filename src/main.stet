@@ -21,6 +21,9 @@ import ./report
 //   schedule  winter every 1 h from Feb 15 to Apr 15
 //   need      2028-05-31
 //   fetch     from May to Sep
+//
+// Cold is a surcharge, and not lost capacity: at 25%, all that's used costs a quarter more.
+// README.md says what to write if your figure is for lost capacity.
 data Options {
   plan: cli.FileOrDash,  // the collar's plan, or - for standard input
 }

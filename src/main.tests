@@ -44,6 +44,7 @@ const small_advice = """
     usual (line 9): every 6 h, latest date 2027-03-27
     study (line 10): every 4 h, latest date 2027-03-20
     all schedules: intervals times 2, latest date 2027-04-02
+  Note: the transmit row assumes that a longer message costs no more
 
   """
 

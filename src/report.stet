@@ -219,5 +219,9 @@ pub fn needed_date(plan: Plan, verdict: Verdict) -> Text {
   var text = "\nNeeded date: {verdict.date}, short by {mah_up(-verdict.spare)} mAh\n"
   text.add("One change at a time:\n")
   for remedy in verdict.remedies { text.add(remedy_line(plan, remedy)) }
+  if verdict.remedies.any(remedy => remedy.subject is :transmit and remedy.offer is not none) {
+    text.add("Note: the transmit row assumes that a longer message costs no more\n")
+  }
+
   text
 }
