@@ -184,6 +184,7 @@ const varmland_forecast = """
   Dropping off: uses 0.5 mAh, and leaves 1984.5 mAh
 
   Latest safe release date: 2028-03-11
+  Note: schedule winter is cut short, as it would run to 2028-04-15
 
   """
 
@@ -442,6 +443,7 @@ test "a date that moves to Feb 29 pays February's penalty for the drop-off" with
 
     Latest safe release date: 2028-02-29
     Note: the battery alone would allow 2028-03-11, but the collar can't be fetched then
+    Note: schedule winter is cut short, as it would run to 2028-04-15
 
     """
   with_tool(() => {

@@ -1,5 +1,6 @@
-import ./helpers { date, hour, idle_collar, period, repeating }
+import ./helpers { date, hour, idle_collar, period, repeating, yearly }
 import ./release { latest_safe }
+import ./season { Season }
 
 // What's printed from the release date on.
 fn ending(plan: Plan) -> Text {
@@ -20,6 +21,55 @@ test "a study period that the collar doesn't see out gets a note" {
     == "2027-03-10\nNote: schedule test is cut short, as it would run to 2027-03-11\n"
   expect ending(with_study("2027-03-11", "2027-03-11"))
     == "2027-03-10\nNote: schedule test begins on 2027-03-11, after the release date\n"
+}
+
+// The notes of a collar that starts on that day, and drops off on its tenth.
+fn notes_on(season: Season, start: Str = "2027-03-01") -> Text {
+  plan = Plan {
+    ..idle_collar(start),
+    daily_draw: 100,
+    schedules: [repeating(hour, season: season)],
+  }
+
+  ending(plan).lines()[1..].join("\n")
+}
+
+fn cut_short(last: Str) -> Text {
+  "Note: schedule test is cut short, as it would run to {last}"
+}
+
+fn missed(first: Str) -> Text {
+  "Note: schedule test begins on {first}, after the release date"
+}
+
+test "a yearly study gets a note if the release is in a run, and isn't its last day" {
+  expect notes_on(yearly((3, 10), (3, 11))) == cut_short("2027-03-11")
+  expect notes_on(yearly((3, 5), (3, 4))) == cut_short("2028-03-04")
+  expect notes_on(yearly((3, 5), (2, 29))) == cut_short("2028-02-29")
+  expect notes_on(yearly((3, 5), (2, 29)), "2028-03-01") == cut_short("2029-02-28")
+  expect notes_on(yearly((12, 1), (4, 31))) == cut_short("2027-04-30")
+  expect notes_on(yearly((1, 1), (12, 31))) == cut_short("2027-12-31")
+  expect notes_on(yearly(each((3, 10), (3, 11)), (3, 10))) == ""
+}
+
+test "or if it never runs in the collar's life" {
+  expect notes_on(yearly((3, 11), (3, 20))) == missed("2027-03-11")
+  expect notes_on(yearly((2, 1), (2, 28))) == missed("2028-02-01")
+  expect notes_on(yearly((2, 1), (3, 1))) == ""
+  expect notes_on(yearly((3, 3), (3, 4))) == ""
+  expect notes_on(yearly((2, 29), (3, 5)), "2027-02-01") == missed("2027-03-01")
+}
+
+test "a study of Feb 29 alone waits for a leap year" {
+  expect notes_on(yearly((2, 29), (2, 29)), "2027-02-25") == missed("2028-02-29")
+  expect notes_on(yearly((2, 29), (2, 29)), "2096-03-01") == missed("2104-02-29")
+}
+
+test "no note has a date past the end of the calendar" {
+  expect notes_on(yearly((3, 1), (12, 31)), "9999-03-01") == cut_short("9999-12-31")
+  expect notes_on(yearly((12, 31), (1, 1)), "9999-03-01") == missed("9999-12-31")
+  expect notes_on(yearly(each((3, 1), (1, 1)), (1, 1)), "9999-03-01") == ""
+  expect notes_on(yearly((2, 29), (2, 29)), "9996-03-01") == ""
 }
 
 test "every note is printed, in the plan's order" {
