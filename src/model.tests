@@ -64,22 +64,36 @@ pub fn positions_by_day(collar: Collar, intervals: [Int]) -> Map<Int, Int> {
   by_day
 }
 
+// What dropping off on that day does to a schedule.
+pub type Fate = whole | over(Date) | never_runs(Date) | interrupted(Date)
+
+pub fn fate(collar: Collar, span: Span, drop_off: Int) -> Fate {
+  if span is :always { return :whole }
+  var has_run = false
+  for (first, last) in runs(collar, span) {
+    if last < first or last < collar.start { continue }
+    if first > drop_off {
+      return if has_run { :whole } else { :never_runs(calendar(first)) }
+    }
+
+    if last > drop_off { return :interrupted(calendar(last)) }
+    has_run = true
+  }
+
+  if span is :once(from, length) and not has_run { :over(calendar(from + length)) } else { :whole }
+}
+
 fn notes(collar: Collar, release_day: Int) -> List<Text> {
   var found = List<Text>()
   for index, recording in collar.recordings() {
-    :once(from, length) = recording.span else continue
-    to = from + length
-    if collar.start <= to <= release_day { continue }
-    found.push(
-      "Note: schedule s{index} "
-        + if to <= release_day {
-          "ends on {calendar(to)}, before the collar starts"
-        } else if from <= release_day {
-          "is cut short, as it would run to {calendar(to)}"
-        } else {
-          "begins on {calendar(from)}, after the release date"
-        }
-    )
+    remark = match fate(collar, recording.span, release_day) {
+      :whole => continue
+      :over(last) => "ends on {last}, before the collar starts"
+      :never_runs(first) => "begins on {first}, after the release date"
+      :interrupted(last) => "is cut short, as it would run to {last}"
+    }
+
+    found.push("Note: schedule s{index} {remark}")
   }
 
   found

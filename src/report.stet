@@ -1,7 +1,6 @@
 // Writes the forecast for people to read.
 import decimal
 import printf
-import time { Date }
 import unicode
 import ./change { Change, Subject }
 import ./months { Month, by_month }
@@ -10,6 +9,7 @@ import ./plan { Plan }
 import ./projection { calendar_end }
 import ./release { Release }
 import ./schedule { Schedule }
+import ./season { Loss }
 import ./units { Charge, one_mah }
 
 const shown_step = one_mah / 10
@@ -53,33 +53,26 @@ fn shown_name(schedule: Schedule) -> Text { printf.replace_control_chars(schedul
 
 // A study period that falls outside the collar's life may be a mistyped year, or a study that the
 // battery can't pay for.
-fn period_note(schedule: Schedule, start: Date, release_date: Date) -> Text? {
-  :once(first, last) = schedule.season else return none
+fn release_note(schedule: Schedule, loss: Loss) -> Text {
   name = shown_name(schedule)
-  if last < start {
-    return "schedule {name} ends on {last}, before the collar starts"
+  match loss {
+    :ended(last) => "schedule {name} ends on {last}, before the collar starts"
+    :missed(first) => "schedule {name} begins on {first}, after the release date"
+    :cut_short(last) => "schedule {name} is cut short, as it would run to {last}"
   }
-
-  if first > release_date {
-    return "schedule {name} begins on {first}, after the release date"
-  }
-
-  if last > release_date {
-    return "schedule {name} is cut short, as it would run to {last}"
-  }
-
-  none
-}
-
-spec fn is_partly_missed(schedule: Schedule, start: Date, release_date: Date) -> Bool {
-  schedule.season is :once(first, last)
-    and (last < start or first > release_date or last > release_date)
 }
 
 fn notes(plan: Plan, release: Release) -> List<Text> {
+  // Every loss gets its note, and no other schedule gets one.
+  claim every schedule in plan.schedules {
+    if schedule.season.loss(plan.start, release.date) is some(loss) {
+      result.has(release_note(schedule, loss))
+    }
+  }
+
   claim result.size
     == Int(release.date != release.battery_alone)
-      + plan.schedules.count(schedule => is_partly_missed(schedule, plan.start, release.date))
+      + plan.schedules.count(schedule => schedule.season.loss(plan.start, release.date) is not none)
       + if release.date.day_number() == calendar_end { 1 } else { 0 }
 
   // If the date moved, the first note gives the date that it moved from.
@@ -87,7 +80,9 @@ fn notes(plan: Plan, release: Release) -> List<Text> {
     result[0].starts_with("the battery alone would allow {release.battery_alone},")
   }
 
-  var found = plan.schedules.filter_map(schedule => period_note(schedule, plan.start, release.date))
+  var found = plan.schedules.filter_map(
+    schedule => release_note(schedule, try schedule.season.loss(plan.start, release.date))
+  )
   if release.date != release.battery_alone {
     found.insert(
       0,

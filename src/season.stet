@@ -30,8 +30,8 @@ spec fn yearly_run(first: MonthDay, last: MonthDay, year: Int) -> Run {
   }
 }
 
-// The number of the day on which the season last began, or none if it isn't running on `date`.
-pub spec fn Season.began(self, start: Date, date: Date) -> Int? {
+// The run that `date` is in, if any.
+spec fn Season.run_on(self, start: Date, date: Date) -> Run? {
   today = date.day_number()
   run = match self {
     :always => Run { first: start.day_number(), last: today }
@@ -42,8 +42,11 @@ pub spec fn Season.began(self, start: Date, date: Date) -> Int? {
     }
   }
 
-  if run.has(today) { run.first } else { none }
+  if run.has(today) { run } else { none }
 }
+
+// The number of the day on which the season last began, or none if it isn't running on `date`.
+pub spec fn Season.began(self, start: Date, date: Date) -> Int? { @run_on(start, date)?.first }
 
 // The collar's first day only matters to `always`, which includes every date.
 pub spec fn Season.includes(self, date: Date) -> Bool { @began(date, date) is not none }
@@ -117,4 +120,38 @@ pub fn Season.has(self, date: Date) -> Bool {
   claim result == @includes(date)
 
   @days_elapsed(date, date) is not none
+}
+
+// How a study loses days because the collar isn't on the wolf then.
+pub type Loss =
+  | ended(last: Date)      // its single period is over before the collar starts
+  | missed(first: Date)    // it doesn't run until after the collar drops off
+  | cut_short(last: Date)  // the collar drops off partway through a run
+
+// Whether that's true of a collar whose days are from `start` to `drop_off`.
+pub spec fn Season.suffers(self, loss: Loss, start: Date, drop_off: Date) -> Bool {
+  match loss {
+    :ended(last) => self is :once(_, written) and written == last and last < start
+    :missed(first) => drop_off < first and @includes(first) and every day: Date {
+      if start <= day < first { not @includes(day) }
+    }
+    :cut_short(last) =>
+      drop_off < last and @run_on(start, drop_off) is some(run) and run.last == last.day_number()
+  }
+}
+
+// Returns none if nothing is lost, or if the loss's date would be past the end of the calendar.
+pub fn Season.loss(self, start: Date, drop_off: Date) -> Loss? {
+  require start <= drop_off
+
+  // What's returned is true, and nothing that's true is left out.
+  claim if result is some(loss) { @suffers(loss, start, drop_off) }
+  claim every loss: Loss {
+    if @suffers(loss, start, drop_off) { result == loss }
+  }
+
+  :once(first, last) = self else return none
+  if last < start { return :ended(last) }
+  if drop_off < first <= last { return :missed(first) }
+  if first <= drop_off < last { :cut_short(last) } else { none }
 }
