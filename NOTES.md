@@ -17,6 +17,7 @@ None.
 11. We're never given a release date on which the collar can't be fetched. That goes for the latest date of a change that's offered too.
 12. A `fetch` line never makes the release date later, and leaves it alone if it's already in the season.
 13. The forecast names exactly the schedules that it counted.
+14. A study that the release date cuts short, or misses entirely, gets its note, and a note is never untrue.
 
 ## Other rules
 - All dates and times are on the collar's own clock, which has no summer time.
@@ -37,7 +38,8 @@ None.
 - A line ends with LF or CR LF. A comment that goes on past another kind of line break, such as a lone CR, is a mistake in the plan, since it could hide a setting.
 - Charge is printed to 0.1 mAh. What's used is rounded up, and the rest down, so a column may not add up in its last digit. That goes for the reserve too, so that a safe charge is never printed as less than it. The dates and the Over reserve column use the exact reserve.
 - A schedule is named as counted even if it takes no position in the collar's life. Control characters in a name are replaced wherever it's shown.
-- A note follows the release date for each schedule's dated period that ends before the start, or that the release cuts short or comes before.
+- Each year's run of a yearly study stands alone, even if the next begins the day after, so `from Jan to Dec` is cut short on any day but Dec 31. The notes go by a season's days, and not by whether a position falls on them.
+- A study gets no note if the note's date would be after 9999-12-31.
 - The calendar ends on 9999-12-31. A battery that outlasts it gets that date, and a note. If the fetch season moves the date, that note is left out, and the battery alone is said to allow 9999-12-31. There's no other limit on the years.
 - A needed date before the start, or outside the fetch season, is a mistake in the plan, and is reported at the later of those two lines.
 - A fetch period that ends before the start isn't a mistake in the plan. It just leaves no date.

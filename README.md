@@ -53,10 +53,13 @@ And its forecast is:
     Dropping off: uses 0.5 mAh, and leaves 1984.5 mAh
 
     Latest safe release date: 2028-03-11
+    Note: schedule winter is cut short, as it would run to 2028-04-15
 
 The last month runs only to the release date. Give `-` in place of a file to read standard input. The exit code is 0 for a forecast, 1 if no date is safe or none in the fetch season is, 2 for a plan that's wrong or can't be read, 3 if the output couldn't be written, and 4 if the needed date is short.
 
 **Check the list of schedules. A lost line can't be detected.** If the plan is cut off, or a line is joined to the end of a comment, what's left may be a valid plan with a date that's too late. `Schedules counted` names every schedule that was read, in the plan's order, repeats too. It doesn't show a lost `draw`, `cold` or `release` line, so look for those in the plan itself.
+
+A study, be it a single period or a yearly season, gets a note if the collar drops off partway through a run of it, or before it has run at all. So does a single period that ends before the start. These notes are in the plan's order. A yearly study that has run, and is between two runs at the release, gets none.
 
 ## Dropping off when the collar can be fetched
 Add `fetch from May to Sep` to that plan, and the release date is the latest safe day in that season:
@@ -168,14 +171,14 @@ That an offer's printed words make that same change, when you write them into th
 - The forecast begins with the battery, the reserve and the names of just the plan's schedules, in order. It has every month's row and the drop-off, and ends with the release date and then all the notes.
 - Each charge in the forecast is rounded to 0.1 mAh: up if it's used, and otherwise down.
 - If the fetch season moved the date, the first note has the date that the battery alone would allow.
-- The number of other notes is right: one for each schedule whose single period ends before the start or after the release, and one if the release is on 9999-12-31.
+- A study has a note just if the release cuts it short or misses it, or its single period ends before the start. What's found to be lost, and the date that's found for it, are true of its season, and that date is within the calendar. The only other note is one if the release is on 9999-12-31.
 - The verdict has the needed date, and what's spare rounded down or the shortfall rounded up. After a shortfall comes every row, ending with its latest date or with `not enough`, and then the note on longer messages just if the transmit row has an offer.
 - A plan that's accepted gets a forecast unless no date in its fetch season is safe, and only that gives the exit code 1. If the season is the reason, the message ends with the date that the battery alone would allow.
 - Once the command line is accepted, an exit code of 0 or 4 means that the whole forecast was printed, with the verdict on any needed date. With 0 that date is safe, and with 4 it's short.
 
 These parts of the printing are only tested:
 - The table's headings, its Cold column, and the totals of days, positions and transmissions under it.
-- What the other notes say, including their names and dates.
+- How a schedule's name is shown, and how a study's note puts its name, loss and date into words. So is the order of the notes after the first.
 - The name, line number and change in each of a needed date's rows.
 - The rest of each message's wording, and that the message reaches standard error.
 - That the exit code is 3 only when the output couldn't be written.

@@ -150,8 +150,88 @@ pub fn Season.loss(self, start: Date, drop_off: Date) -> Loss? {
     if @suffers(loss, start, drop_off) { result == loss }
   }
 
-  :once(first, last) = self else return none
-  if last < start { return :ended(last) }
-  if drop_off < first <= last { return :missed(first) }
-  if first <= drop_off < last { :cut_short(last) } else { none }
+  if self is :once(_, last) and last < start { return :ended(last) }
+  first = try @first_day_from(start)
+  if first > drop_off { return :missed(first) }
+  last = try @end_of_run(drop_off)
+  if last > drop_off { :cut_short(last) } else { none }
+}
+
+// The first day from `start` on which the season runs, if the calendar has one.
+fn Season.first_day_from(self, start: Date) -> Date? {
+  claim if result is some(found) { start <= found and @includes(found) }
+  claim every day: Date {
+    if start <= day and @includes(day) { result is some(found) and found <= day }
+  }
+
+  if @has(start) { return start }
+  match self {
+    :always => start
+    :once(first, last) => if start < first <= last { first } else { none }
+    :yearly(first, last) => {
+      // A season of Feb 29 alone has no days in most years.
+      for year in start.year..10_000 {
+        invariant every day: Date {
+          if start <= day and day.year < year { not @includes(day) }
+        }
+
+        begins = first.beginning_in(year)
+        prove every day: Date {
+          if start <= day and day.year == year and @includes(day) {
+            start < begins <= day and @includes(begins)
+          }
+        } by {
+          a_run_has_no_gaps(first, last, start, day)
+        }
+
+        if start < begins and @has(begins) { return begins }
+      }
+
+      none
+    }
+  }
+}
+
+// A season that isn't running at the start can only come to run on `day` by beginning in its year,
+// or by running on from the year before.
+proof fn a_run_has_no_gaps(first: MonthDay, last: MonthDay, start: Date, day: Date) {
+  spec season = Season.yearly(first, last)
+  spec begins = first.beginning_in(day.year)
+
+  require start <= day and season.includes(day) and not season.includes(start)
+
+  claim (start < begins <= day and season.includes(begins))
+    or (start.year < day.year and season.includes(Date { year: day.year - 1, month: 12, day: 31 }))
+
+  prove season.has(day) and not season.has(start)
+  prove season.has(begins) == season.includes(begins)
+  if start.year < day.year {
+    spec eve = Date { year: day.year - 1, month: 12, day: 31 }
+    prove season.has(eve) == season.includes(eve)
+  }
+}
+
+fn MonthDay.beginning_in(self, year: time.Year) -> Date {
+  Date.of(year, @month, @day) else Date { year, month: @month + 1, day: 1 }
+}
+
+// The last day of the run that `date` is in, if it's in one that ends within the calendar.
+fn Season.end_of_run(self, date: Date) -> Date? {
+  claim if result is some(last) {
+    @run_on(date, date) is some(run) and run.last == last.day_number()
+  }
+
+  claim every last: Date {
+    if @run_on(date, date) is some(run) and run.last == last.day_number() { result == last }
+  }
+
+  if not @has(date) { return none }
+  match self {
+    :always => date
+    :once(_, last) => last
+    :yearly(_, last) => {
+      ends_next_year = MonthDay { month: date.month, day: date.day }.is_after(last)
+      (try Date.of(date.year + Int(ends_next_year), last.month, 1)).with_day(last.day)
+    }
+  }
 }
