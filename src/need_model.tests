@@ -2,7 +2,7 @@
 // model. The model lives through the whole of each changed collar, and shares no code with the
 // program.
 import ./collars { Collar, Span, calendar, mah, plan_lines }
-import ./model { can_fetch, down, in_the_cold, long_lived, positions_by_day, tenths, up }
+import ./model { can_fetch, down, fate, in_the_cold, long_lived, positions_by_day, tenths, up }
 import ./need
 import ./plan_file
 import ./release
@@ -109,11 +109,27 @@ fn all_schedules_row(collar: Collar, planned: Setup, day: Int) -> Text? {
   none
 }
 
+fn notes(collar: Collar, day: Int) -> List<Text> {
+  var found = List<Text>()
+  for index, recording in collar.recordings() {
+    remark = match fate(collar, recording.span, day) {
+      :whole | :over(_) => continue
+      :never_runs(first) => "misses schedule s{index}, which begins on {first}"
+      :interrupted(last) => "cuts schedule s{index} short, as it would run to {last}"
+    }
+
+    found.push("Note: the needed date {remark}")
+  }
+
+  found
+}
+
 fn model(collar: Collar, lines: [Text], day: Int, fetch: Span = :always) -> List<Text> {
   planned = as_planned(collar, fetch)
   spare = spare_by_day(collar, planned)[day]
   if spare >= 0 {
     return ["Needed date: {calendar(day)}, safe with {down(spare)} mAh to spare"]
+      + notes(collar, day)
   }
 
   transmit = transmit_row(collar, planned, day)
@@ -137,7 +153,9 @@ fn model(collar: Collar, lines: [Text], day: Int, fetch: Span = :always) -> List
     advice.push("Note: the transmit row assumes that a longer message costs no more")
   }
 
-  ["Needed date: {calendar(day)}, short by {up(-spare)} mAh", "One change at a time:"] + advice
+  ["Needed date: {calendar(day)}, short by {up(-spare)} mAh", "One change at a time:"]
+    + advice
+    + notes(collar, day)
 }
 
 fn program(lines: [Text]) -> List<Text> {

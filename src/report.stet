@@ -1,6 +1,7 @@
 // Writes the forecast for people to read.
 import decimal
 import printf
+import time { Date }
 import unicode
 import ./change { Change, Subject }
 import ./months { Month, by_month }
@@ -193,18 +194,37 @@ spec fn transmit_warning(verdict: Verdict) -> [u8] {
   }
 }
 
+// A period that ends before the start isn't the needed date's doing, so it gets no note here.
+fn needed_note(schedule: Schedule, start: Date, need: Date) -> Text {
+  claim result.is_empty() == (schedule.season.loss(start, need) is none | some(:ended(_)))
+
+  name = shown_name(schedule)
+  match schedule.season.loss(start, need) {
+    none | some(:ended(_)) => ""
+    some(:missed(first)) =>
+      "Note: the needed date misses schedule {name}, which begins on {first}\n"
+    some(:cut_short(last)) =>
+      "Note: the needed date cuts schedule {name} short, as it would run to {last}\n"
+  }
+}
+
 // What follows the forecast if the plan has a needed date.
 pub fn needed_date(plan: Plan, verdict: Verdict) -> Text {
   // What's spare is rounded down, and a shortfall up. After a shortfall comes every row, in order,
-  // and then a warning just if a longer message is offered.
+  // and then a warning just if a longer message is offered. Either way, it ends with the notes on
+  // lost studies, in the plan's order.
+  spec lost =
+    plan.schedules.flat_map(schedule => needed_note(schedule, plan.start, verdict.date).bytes)
   claim if verdict.spare >= 0 {
     result
-      == "\nNeeded date: {verdict.date}, safe with {decimal.text(tenths_at_most(verdict.spare), 1)} mAh to spare\n"
+      == "\nNeeded date: {verdict.date}, safe with {decimal.text(tenths_at_most(verdict.spare), 1)} mAh to spare\n".bytes
+        + lost
   } else {
     result
       == "\nNeeded date: {verdict.date}, short by {decimal.text(tenths_at_least(-verdict.spare), 1)} mAh\nOne change at a time:\n".bytes
         + verdict.remedies.flat_map(remedy => remedy_line(plan, remedy).bytes)
         + transmit_warning(verdict)
+        + lost
   }
 
   if verdict.is_safe() {
