@@ -17,7 +17,7 @@ None.
 11. We're never given a release date on which the collar can't be fetched. That goes for the latest date of a change that's offered too.
 12. A `fetch` line never makes the release date later, and leaves it alone if it's already in the season.
 13. The forecast names exactly the schedules that it counted.
-14. A study that the release date cuts short, or misses entirely, gets its note, and a note is never untrue.
+14. A study that the release date or the needed date cuts short, or misses entirely, gets its note, and a note is never untrue.
 
 ## Other rules
 - All dates and times are on the collar's own clock, which has no summer time.

@@ -73,8 +73,9 @@ The table, the totals, the drop-off and the notes on study periods all go by the
 Add `need 2028-03-01` to the plan at the top, and the forecast is followed by a verdict on dropping off that very day:
 
     Needed date: 2028-03-01, safe with 471.2 mAh to spare
+    Note: the needed date cuts schedule winter short, as it would run to 2028-04-15
 
-What's spare is the charge over the reserve after the drop-off. With `need 2028-05-31`, it's this instead:
+What's spare is the charge over the reserve after the drop-off. Whether the date is safe or short, the output ends with a note for each study that it cuts short or misses, by the same rules as for the release date. With `need 2028-05-31`, it's this instead:
 
     Needed date: 2028-05-31, short by 2206.9 mAh
     One change at a time:
@@ -172,7 +173,7 @@ That an offer's printed words make that same change, when you write them into th
 - Each charge in the forecast is rounded to 0.1 mAh: up if it's used, and otherwise down.
 - If the fetch season moved the date, the first note has the date that the battery alone would allow.
 - A study has a note just if the release cuts it short or misses it, or its single period ends before the start. What's found to be lost, and the date that's found for it, are true of its season, and that date is within the calendar. The only other note is one if the release is on 9999-12-31.
-- The verdict has the needed date, and what's spare rounded down or the shortfall rounded up. After a shortfall comes every row, ending with its latest date or with `not enough`, and then the note on longer messages just if the transmit row has an offer.
+- The verdict has the needed date, and what's spare rounded down or the shortfall rounded up. After a shortfall comes every row, ending with its latest date or with `not enough`, and then the note on longer messages just if the transmit row has an offer. Last comes a note for just those studies that the needed date cuts short or misses, in the plan's order.
 - A plan that's accepted gets a forecast unless no date in its fetch season is safe, and only that gives the exit code 1. If the season is the reason, the message ends with the date that the battery alone would allow.
 - Once the command line is accepted, an exit code of 0 or 4 means that the whole forecast was printed, with the verdict on any needed date. With 0 that date is safe, and with 4 it's short.
 

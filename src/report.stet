@@ -194,6 +194,41 @@ spec fn transmit_warning(verdict: Verdict) -> [u8] {
   }
 }
 
+fn verdict_lines(plan: Plan, verdict: Verdict) -> Text {
+  // What's spare is rounded down, and a shortfall up. After a shortfall comes every row, in order,
+  // and then a warning just if a longer message is offered.
+  claim if verdict.spare >= 0 {
+    result
+      == "\nNeeded date: {verdict.date}, safe with {decimal.text(tenths_at_most(verdict.spare), 1)} mAh to spare\n"
+  } else {
+    result
+      == "\nNeeded date: {verdict.date}, short by {decimal.text(tenths_at_least(-verdict.spare), 1)} mAh\nOne change at a time:\n".bytes
+        + verdict.remedies.flat_map(remedy => remedy_line(plan, remedy).bytes)
+        + transmit_warning(verdict)
+  }
+
+  if verdict.is_safe() {
+    return "\nNeeded date: {verdict.date}, safe with {mah_down(verdict.spare)} mAh to spare\n"
+  }
+
+  var text = "\nNeeded date: {verdict.date}, short by {mah_up(-verdict.spare)} mAh\n"
+  text.add("One change at a time:\n")
+  spec heading = text
+  for done, remedy in verdict.remedies {
+    invariant text
+      == heading.bytes
+        + verdict.remedies[..done].flat_map(remedy => remedy_line(plan, remedy).bytes)
+
+    text.add(remedy_line(plan, remedy))
+  }
+
+  if verdict.remedies.any(remedy => remedy.subject is :transmit and remedy.offer is not none) {
+    text.add("Note: the transmit row assumes that a longer message costs no more\n")
+  }
+
+  text
+}
+
 // A period that ends before the start isn't the needed date's doing, so it gets no note here.
 fn needed_note(schedule: Schedule, start: Date, need: Date) -> Text {
   claim result.is_empty() == (schedule.season.loss(start, need) is none | some(:ended(_)))
@@ -210,32 +245,19 @@ fn needed_note(schedule: Schedule, start: Date, need: Date) -> Text {
 
 // What follows the forecast if the plan has a needed date.
 pub fn needed_date(plan: Plan, verdict: Verdict) -> Text {
-  // What's spare is rounded down, and a shortfall up. After a shortfall comes every row, in order,
-  // and then a warning just if a longer message is offered. Either way, it ends with the notes on
-  // lost studies, in the plan's order.
-  spec lost =
-    plan.schedules.flat_map(schedule => needed_note(schedule, plan.start, verdict.date).bytes)
-  claim if verdict.spare >= 0 {
-    result
-      == "\nNeeded date: {verdict.date}, safe with {decimal.text(tenths_at_most(verdict.spare), 1)} mAh to spare\n".bytes
-        + lost
-  } else {
-    result
-      == "\nNeeded date: {verdict.date}, short by {decimal.text(tenths_at_least(-verdict.spare), 1)} mAh\nOne change at a time:\n".bytes
-        + verdict.remedies.flat_map(remedy => remedy_line(plan, remedy).bytes)
-        + transmit_warning(verdict)
-        + lost
-  }
+  // Whether the date is safe or short, it ends with the notes on lost studies, in the plan's order.
+  claim result
+    == verdict_lines(plan, verdict).bytes
+      + plan.schedules.flat_map(schedule => needed_note(schedule, plan.start, verdict.date).bytes)
 
-  if verdict.is_safe() {
-    return "\nNeeded date: {verdict.date}, safe with {mah_down(verdict.spare)} mAh to spare\n"
-  }
+  var text = verdict_lines(plan, verdict)
+  for done, schedule in plan.schedules {
+    invariant text
+      == verdict_lines(plan, verdict).bytes + plan.schedules[..done].flat_map(
+        schedule => needed_note(schedule, plan.start, verdict.date).bytes
+      )
 
-  var text = "\nNeeded date: {verdict.date}, short by {mah_up(-verdict.spare)} mAh\n"
-  text.add("One change at a time:\n")
-  for remedy in verdict.remedies { text.add(remedy_line(plan, remedy)) }
-  if verdict.remedies.any(remedy => remedy.subject is :transmit and remedy.offer is not none) {
-    text.add("Note: the transmit row assumes that a longer message costs no more\n")
+    text.add(needed_note(schedule, plan.start, verdict.date))
   }
 
   text
