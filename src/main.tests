@@ -707,3 +707,61 @@ test "the needed date's notes are in the plan's order, whatever their kind" with
     expect run_command("-", input: plan) == CommandResult { stdout }
   })
 }
+
+// The owner's examples of a fetch season that's out of reach.
+fn out_of_reach(battery_alone: Str, stdout: Str) -> CommandResult {
+  message = "no safe release date is in the fetch season: the battery alone would allow "
+  CommandResult { ..refusal(1, message + battery_alone), stdout }
+}
+
+test "a needed date gets its advice though the fetch season is out of reach" with scenarios {
+  plan = varmland_plan + "fetch from 2028-06-01 to 2028-08-31\nneed 2028-06-01\n"
+  stdout = """
+    Needed date: 2028-06-01, short by 2220.5 mAh
+    One change at a time:
+      battery: 15612.3 mAh, latest date 2028-06-01
+      transmit: after 17 positions, latest date 2028-06-01
+      usual (line 16): not enough
+      winter (line 17): every 4 h, latest date 2028-07-16
+      denning (line 18): not enough
+      all schedules: intervals times 2, latest date 2028-08-31
+    Note: the transmit row assumes that a longer message costs no more
+
+    """
+  with_tool(() => {
+    expect run_command("-", input: plan) == out_of_reach("2028-03-11", stdout)
+  })
+}
+
+test "and its notes on lost studies" with scenarios {
+  plan = """
+    start 2028-12-20
+    battery 2 Ah
+    reserve 10%
+    draw 5 mAh a day
+    position 0.5 mAh
+    transmit 3 mAh after 6 positions
+    schedule usual every 4 h
+    schedule leap every 1 h from Feb 29 to Feb 29
+    schedule summer every 2 h from Jun to Aug
+    fetch from Jul to Sep
+    need 2029-07-01
+    """
+  stdout = """
+    Needed date: 2029-07-01, short by 520.0 mAh
+    One change at a time:
+      battery: 2577.8 mAh, latest date 2029-07-01
+      transmit: after 26 positions, latest date 2029-07-01
+      usual (line 7): every 12 h, latest date 2029-07-08
+      leap (line 8): not enough
+      summer (line 9): not enough
+      all schedules: intervals times 2, latest date 2029-07-15
+    Note: the transmit row assumes that a longer message costs no more
+    Note: the needed date misses schedule leap, which begins on 2032-02-29
+    Note: the needed date cuts schedule summer short, as it would run to 2029-08-31
+
+    """
+  with_tool(() => {
+    expect run_command("-", input: plan) == out_of_reach("2029-05-31", stdout)
+  })
+}

@@ -38,6 +38,11 @@ expect_text err 'no release date is safe'
 expect_exit 4 "$PROGRAM" short
 expect_text out 'Needed date: 2027-03-07, short by 36.0 mAh'
 
+{ cat plan; echo 'fetch from Apr to May'; echo 'need 2027-04-01'; } > out_of_reach
+expect_exit 1 "$PROGRAM" out_of_reach
+expect_text out 'Needed date: 2027-04-01, short by 936.0 mAh'
+expect_text err 'the battery alone would allow 2027-03-06'
+
 expect_exit 2 "$PROGRAM" missing
 expect_text err 'no such file or folder'
 
@@ -48,4 +53,7 @@ if [ -w /dev/full ]; then
   expect_exit 3 sh -c '"$PROGRAM" plan > /dev/full'
   expect_text err 'the output is incomplete'
   expect_exit 3 sh -c '"$PROGRAM" short > /dev/full'
+  expect_exit 3 sh -c '"$PROGRAM" out_of_reach > /dev/full'
+  expect_text err 'the battery alone would allow 2027-03-06'
+  expect_text err 'the output is incomplete'
 fi
