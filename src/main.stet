@@ -56,9 +56,9 @@ fn main() -> u8 {
       }
   }
 
-  // A forecast is followed by the verdict on that plan's needed date, if it has one.
-  claim after report.forecast(shown, _) returned _ {
-    any need.check(checked) returned _ { checked == shown }
+  // A needed date gets its verdict whenever the battery alone allows some date.
+  claim after release.latest_safe(plan) returned :found(_) | :out_of_season(_) {
+    any need.check(checked) returned _ { checked == plan }
   }
 
   claim after need.check(checked) returned some(found) {
@@ -76,6 +76,13 @@ fn main() -> u8 {
       if result == 0 or result == 4 { io.printed() == some(text.bytes + ending.bytes) }
     }
   }
+
+  // With an exit code of 1, any verdict was printed whole, and nothing else was.
+  claim every report.needed_date(_, _) returned text {
+    if result == 1 { io.printed() == some(text.bytes) }
+  }
+
+  claim if result == 1 and report.needed_date never called { io.printed() == some([]) }
 
   // Unless the output is lost, a needed date exits with 0 if it's safe, and otherwise with 4.
   claim every need.check(_) returned found {
