@@ -18,6 +18,7 @@ None.
 12. A `fetch` line never makes the release date later, and leaves it alone if it's already in the season.
 13. The forecast names exactly the schedules that it counted.
 14. A study that the release date or the needed date cuts short, or misses entirely, gets its note, and a note is never untrue.
+15. A valid plan's needed date gets its verdict whenever the battery alone allows some date.
 
 ## Other rules
 - All dates and times are on the collar's own clock, which has no summer time.
@@ -43,6 +44,7 @@ None.
 - The calendar ends on 9999-12-31. A battery that outlasts it gets that date, and a note. If the fetch season moves the date, that note is left out, and the battery alone is said to allow 9999-12-31. There's no other limit on the years.
 - A needed date before the start, or outside the fetch season, is a mistake in the plan, and is reported at the later of those two lines.
 - A fetch period that ends before the start isn't a mistake in the plan. It just leaves no date.
-- A plan with no safe date at all, or none in its fetch season, gets no verdict on its needed date, and exits with 1. If the output is lost, the exit code is 3 whatever the verdict.
+- A plan with no safe date at all prints nothing on standard output, even if it has a needed date, and exits with 1.
+- If the output is lost, the exit code is 3 whatever the verdict. A pipe whose reader has gone ends the tool quietly with 141 instead. A message that the fetch season leaves no date comes before any verdict, so it's given either way.
 - What's spare on the needed date is rounded down. A shortfall is rounded up, and is how far below the reserve the charge would end if the collar ran on as planned, so it may be more than the battery.
 - A change that a plan couldn't hold is never offered, since it couldn't be written in. That's a battery over about 2,562 Ah, or an interval that's multiplied to over about 292 million years.

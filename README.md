@@ -55,7 +55,7 @@ And its forecast is:
     Latest safe release date: 2028-03-11
     Note: schedule winter is cut short, as it would run to 2028-04-15
 
-The last month runs only to the release date. Give `-` in place of a file to read standard input. The exit code is 0 for a forecast, 1 if no date is safe or none in the fetch season is, 2 for a plan that's wrong or can't be read, 3 if the output couldn't be written, and 4 if the needed date is short.
+The last month runs only to the release date. Give `-` in place of a file to read standard input. The exit code is 0 for a forecast, 1 if no date is safe or none in the fetch season is, 2 for a plan that's wrong or can't be read, 3 if the output couldn't be written, and 4 if there's a forecast but the needed date is short.
 
 **Check the list of schedules. A lost line can't be detected.** If the plan is cut off, or a line is joined to the end of a comment, what's left may be a valid plan with a date that's too late. `Schedules counted` names every schedule that was read, in the plan's order, repeats too. It doesn't show a lost `draw`, `cold` or `release` line, so look for those in the plan itself.
 
@@ -67,7 +67,7 @@ Add `fetch from May to Sep` to that plan, and the release date is the latest saf
     Latest safe release date: 2027-09-30
     Note: the battery alone would allow 2028-03-11, but the collar can't be fetched then
 
-The table, the totals, the drop-off and the notes on study periods all go by the new date. A date that's already in the season stays as it is, with no note. If no safe day is in the season, there's no forecast, and the message gives the date that the battery alone would allow.
+The table, the totals, the drop-off and the notes on study periods all go by the new date. A date that's already in the season stays as it is, with no note. If no safe day is in the season, there's no forecast, and the message gives the date that the battery alone would allow. A needed date still gets its verdict, rows and notes then, as below. They're all that's on standard output, and the exit code is still 1.
 
 ## Checking a needed date
 Add `need 2028-03-01` to the plan at the top, and the forecast is followed by a verdict on dropping off that very day:
@@ -175,6 +175,7 @@ That an offer's printed words make that same change, when you write them into th
 - A study has a note just if the release cuts it short or misses it, or its single period ends before the start. What's found to be lost, and the date that's found for it, are true of its season, and that date is within the calendar. The only other note is one if the release is on 9999-12-31.
 - The verdict has the needed date, and what's spare rounded down or the shortfall rounded up. After a shortfall comes every row, ending with its latest date or with `not enough`, and then the note on longer messages just if the transmit row has an offer. Last comes a note for just those studies that the needed date cuts short or misses, in the plan's order.
 - A plan that's accepted gets a forecast unless no date in its fetch season is safe, and only that gives the exit code 1. If the season is the reason, the message ends with the date that the battery alone would allow.
+- A needed date gets its verdict whenever the battery alone allows some date. With no forecast, the exit code is 1, or 3 if there was a verdict to print. With 1, that verdict was printed whole, and nothing else was. A plan with no safe date at all prints nothing.
 - Once the command line is accepted, an exit code of 0 or 4 means that the whole forecast was printed, with the verdict on any needed date. With 0 that date is safe, and with 4 it's short.
 
 These parts of the printing are only tested:

@@ -42,6 +42,15 @@ fn stop(failure: Failure, message: Str) -> u8 {
   io.report(failure.exit_code, "collar: {system.unquoted_line(message)}")
 }
 
+// Returns `exit_code`, unless the output is lost.
+fn print(text: Str, exit_code: u8) -> u8 {
+  io.with_stdout(add => add(text)) catch e {
+    return stop(:lost_output, "the output is incomplete: {e.text()}")
+  }
+
+  exit_code
+}
+
 fn main() -> u8 {
   // The plan is made of the whole input.
   claim before plan_file.parse(text) {
@@ -73,7 +82,7 @@ fn main() -> u8 {
 
   claim every report.forecast(_, _) returned text {
     every report.needed_date(_, _) returned ending {
-      if result == 0 or result == 4 { io.printed() == some(text.bytes + ending.bytes) }
+      if result == 0 or result == 4 { io.printed() == some(text.bytes + "\n".bytes + ending.bytes) }
     }
   }
 
@@ -84,9 +93,10 @@ fn main() -> u8 {
 
   claim if result == 1 and report.needed_date never called { io.printed() == some([]) }
 
-  // Unless the output is lost, a needed date exits with 0 if it's safe, and otherwise with 4.
+  // Unless the output is lost, a forecast's needed date exits with 0 if it's safe, and otherwise
+  // with 4.
   claim every need.check(_) returned found {
-    if found is some(verdict) {
+    if found is some(verdict) and report.forecast called {
       result == 3 or result == if verdict.spare >= 0 { 0 } else { 4 }
     }
   }
@@ -94,10 +104,14 @@ fn main() -> u8 {
   claim if result == 4 { report.forecast called and need.check returned some(_) }
 
   // A plan that's accepted gets a forecast unless it has no release date, and only that exits
-  // with 1.
+  // with 1. It always does, unless it has a verdict to print and that's lost.
   claim after plan_file.parse(_) returned plan {
     any release.latest_safe(asked) returned outcome {
-      asked == plan and (result == 1) == (outcome is not :found(_))
+      asked == plan and match outcome {
+        :found(_) => result != 1
+        :out_of_season(_) => result == 1 or (result == 3 and plan.need is not none)
+        :never_safe => result == 1 and report.needed_date never called
+      }
     }
   }
 
@@ -136,10 +150,14 @@ fn main() -> u8 {
 
   latest = match release.latest_safe(plan) {
     :found(chosen) => chosen
-    :out_of_season(battery_alone) => return stop(
-      :no_safe_date,
-      "no safe release date is in the fetch season: the battery alone would allow {battery_alone}",
-    )
+    :out_of_season(battery_alone) => {
+      reason =
+        "no safe release date is in the fetch season: the battery alone would allow {battery_alone}"
+      prove reason.ends_with(" {battery_alone}")
+      exit_code = stop(:no_safe_date, reason)
+      found = need.check(plan) else return exit_code
+      return print(report.needed_date(plan, found), exit_code)
+    }
     :never_safe => return stop(
       :no_safe_date,
       "no release date is safe: even on {plan.start}, the charge would end below the reserve",
@@ -148,10 +166,7 @@ fn main() -> u8 {
 
   var text = report.forecast(plan, latest)
   verdict = need.check(plan)
-  if verdict is some(found) { text.add(report.needed_date(plan, found)) }
-  io.with_stdout(add => add(text)) catch e {
-    return stop(:lost_output, "the output is incomplete: {e.text()}")
-  }
-
-  if verdict is some(found) and not found.is_safe() { Failure.falls_short.exit_code } else { 0 }
+  if verdict is some(found) { text.add("\n" + report.needed_date(plan, found)) }
+  is_short = verdict is some(found) and not found.is_safe()
+  print(text, if is_short { Failure.falls_short.exit_code } else { 0 })
 }

@@ -56,6 +56,11 @@ fn refusal(exit_code: u8, message: Str) -> CommandResult {
   CommandResult { exit_code, stderr: "collar: {message}\n" }
 }
 
+fn out_of_reach(battery_alone: Str, stdout: Str) -> CommandResult {
+  message = "no safe release date is in the fetch season: the battery alone would allow "
+  CommandResult { ..refusal(1, message + battery_alone), stdout }
+}
+
 test "a plan is forecast from a file or from standard input" with scenarios {
   with_tool(() => {
     expect run_command("plan") == CommandResult { stdout: small_forecast }
@@ -488,18 +493,25 @@ const short_lived_plan = """
 
 test "a fetch season that leaves no date exits with 1, and is named as the reason" with scenarios {
   plan = short_lived_plan + "fetch from May to Sep\n"
+
+  // Its 81 days cost 18 mAh each, and the draw alone is more than the battery has to give.
+  advice = """
+    Needed date: 2027-05-01, short by 558.0 mAh
+    One change at a time:
+      battery: 1620.0 mAh, latest date 2027-05-01
+      transmit: not enough
+      usual (line 7): not enough
+
+    """
   with_tool(() => {
+    expect run_command("-", input: plan) == out_of_reach("2027-03-31", "")
+    expect run_command("-", input: plan + "need 2027-05-01\n") == out_of_reach("2027-03-31", advice)
     for input in [plan, plan + "need 2027-05-01\n"] {
-      expect run_command("-", input: input) == refusal(
+      expect run_command("-", input: input.replace("10%", "99%")) == refusal(
         1,
-        "no safe release date is in the fetch season: the battery alone would allow 2027-03-31",
+        "no release date is safe: even on 2027-02-10, the charge would end below the reserve",
       )
     }
-
-    expect run_command("-", input: plan.replace("10%", "99%")) == refusal(
-      1,
-      "no release date is safe: even on 2027-02-10, the charge would end below the reserve",
-    )
   })
 }
 
@@ -709,11 +721,6 @@ test "the needed date's notes are in the plan's order, whatever their kind" with
 }
 
 // The owner's examples of a fetch season that's out of reach.
-fn out_of_reach(battery_alone: Str, stdout: Str) -> CommandResult {
-  message = "no safe release date is in the fetch season: the battery alone would allow "
-  CommandResult { ..refusal(1, message + battery_alone), stdout }
-}
-
 test "a needed date gets its advice though the fetch season is out of reach" with scenarios {
   plan = varmland_plan + "fetch from 2028-06-01 to 2028-08-31\nneed 2028-06-01\n"
   stdout = """

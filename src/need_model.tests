@@ -161,7 +161,7 @@ fn model(collar: Collar, lines: [Text], day: Int, fetch: Span = :always) -> List
 fn program(lines: [Text]) -> List<Text> {
   plan = plan_file.parse(lines.join("\n"))
   verdict = need.check(plan) else panic("these plans have a needed date")
-  report.needed_date(plan, verdict).lines()[1..].map(line => Text(line))
+  report.needed_date(plan, verdict).lines().map(line => Text(line))
 }
 
 // The needed date is up to 20 days before the latest safe one, or up to 200 after it. Generated

@@ -199,19 +199,19 @@ fn verdict_lines(plan: Plan, verdict: Verdict) -> Text {
   // and then a warning just if a longer message is offered.
   claim if verdict.spare >= 0 {
     result
-      == "\nNeeded date: {verdict.date}, safe with {decimal.text(tenths_at_most(verdict.spare), 1)} mAh to spare\n"
+      == "Needed date: {verdict.date}, safe with {decimal.text(tenths_at_most(verdict.spare), 1)} mAh to spare\n"
   } else {
     result
-      == "\nNeeded date: {verdict.date}, short by {decimal.text(tenths_at_least(-verdict.spare), 1)} mAh\nOne change at a time:\n".bytes
+      == "Needed date: {verdict.date}, short by {decimal.text(tenths_at_least(-verdict.spare), 1)} mAh\nOne change at a time:\n".bytes
         + verdict.remedies.flat_map(remedy => remedy_line(plan, remedy).bytes)
         + transmit_warning(verdict)
   }
 
   if verdict.is_safe() {
-    return "\nNeeded date: {verdict.date}, safe with {mah_down(verdict.spare)} mAh to spare\n"
+    return "Needed date: {verdict.date}, safe with {mah_down(verdict.spare)} mAh to spare\n"
   }
 
-  var text = "\nNeeded date: {verdict.date}, short by {mah_up(-verdict.spare)} mAh\n"
+  var text = "Needed date: {verdict.date}, short by {mah_up(-verdict.spare)} mAh\n"
   text.add("One change at a time:\n")
   spec heading = text
   for done, remedy in verdict.remedies {
@@ -243,7 +243,7 @@ fn needed_note(schedule: Schedule, start: Date, need: Date) -> Text {
   }
 }
 
-// What follows the forecast if the plan has a needed date.
+// All that's said of a needed date. It follows the forecast, if there is one.
 pub fn needed_date(plan: Plan, verdict: Verdict) -> Text {
   // Whether the date is safe or short, it ends with the notes on lost studies, in the plan's order.
   claim result

@@ -155,6 +155,6 @@ test "nor is what's spare on the needed date, or what it's short by" {
   )
 
   verdict = Verdict { date: date("2027-03-01"), spare: line.0, remedies: [] }
-  expect needed_date(idle_collar("2027-03-01"), verdict).lines()[1]
+  expect needed_date(idle_collar("2027-03-01"), verdict).lines()[0]
     == "Needed date: 2027-03-01, {line.1}"
 }
