@@ -32,3 +32,12 @@ expect_line 'Latest safe release date: 9999-12-31'
   "$PROGRAM" - > out
 expect_line 'Latest safe release date: 2027-01-01'
 expect_line "Note: the battery alone would allow 9999-12-31, but the collar can't be fetched then"
+
+# Both dates miss a hundred thousand yearly studies, whose next day is in the following year.
+{
+  costs '1 mAs' | sed 's/0 uA/1 mAs a day/'
+  echo 'need 2027-01-01'
+  seq 100000 | sed 's/.*/schedule s& every 1 h from Feb 29 to Feb 29/'
+} | "$PROGRAM" - > out
+[ "$(grep -c '^Note: .* begins on 2028-02-29' out)" = 200000 ] || { tail out; exit 1; }
+[ "$(sed -n 2p out | tr -cd , | wc -c)" -eq 99999 ] || { echo 'a name is missing'; exit 1; }

@@ -3,12 +3,12 @@
 # seconds at most, so the limit leaves room for a slow machine.
 set -eu
 
-# Reads a plan whose needed date is short.
+# Reads a plan whose needed date is short. It has to exit with 4, or with the code that's given.
 advise() {
   cat > plan
   code=0
   timeout 30 "$PROGRAM" plan > out || code=$?
-  [ "$code" = 4 ] || { echo "exit code $code for: $(tail -n 3 plan)"; exit 1; }
+  [ "$code" = "${1:-4}" ] || { echo "exit code $code for: $(tail -n 3 plan)"; exit 1; }
 }
 
 expect_line() {
@@ -47,6 +47,14 @@ expect_line "Latest safe release date: ${row##* }" changed
   echo 'fetch from Jan to Nov'
 } | advise
 [ "$(grep -c 'latest date 9999-11-30$' out)" = 22 ] || { tail -n 25 out; exit 1; }
+
+# A season that's out of reach gets the same advice, with no forecast.
+{
+  costs '19900 mAh' 2037-01-31
+  drifting 'from 2027-01-01 to 2036-12-31'
+  echo 'fetch from 2037-01-31 to 9999-12-31'
+} | advise 1
+[ "$(grep -c 'latest date 9999-12-31$' out)" = 22 ] || { tail -n 25 out; exit 1; }
 
 # A position every second, which is needed to the end of the calendar, 2,912,078 days away.
 { costs '2562 Ah' 9999-12-31; echo 'schedule burst every 1 s'; } | advise
