@@ -172,21 +172,23 @@ That an offer's printed words make that same change, when you write them into th
 - The forecast begins with the battery, the reserve and the names of just the plan's schedules, in order. It has every month's row and the drop-off, and ends with the release date and then all the notes.
 - Each charge in the forecast is rounded to 0.1 mAh: up if it's used, and otherwise down.
 - If the fetch season moved the date, the first note has the date that the battery alone would allow.
-- A study has a note just if the release cuts it short or misses it, or its single period ends before the start. What's found to be lost, and the date that's found for it, are true of its season, and that date is within the calendar. The only other note is one if the release is on 9999-12-31.
-- The verdict has the needed date, and what's spare rounded down or the shortfall rounded up. After a shortfall comes every row, ending with its latest date or with `not enough`, and then the note on longer messages just if the transmit row has an offer. Last comes a note for just those studies that the needed date cuts short or misses, in the plan's order.
+- A study is found to be cut short or missed by a date exactly when it is, unless the note's date would be after 9999-12-31. The date that's found is the last of the run that's cut short, or the first on which a missed study would run.
+- The forecast has a note for each study that's found to be cut short or missed by the release, and for each single period that ends before the start. Its only other note is one if the release is on 9999-12-31.
+- The verdict has the needed date, and what's spare rounded down or the shortfall rounded up. After a shortfall comes every row, ending with its latest date or with `not enough`, and then the note on longer messages just if the transmit row has an offer. Last comes a note for just those studies that are found to be cut short or missed by the needed date, in the plan's order.
 - A plan that's accepted gets a forecast unless no date in its fetch season is safe, and only that gives the exit code 1. If the season is the reason, the message ends with the date that the battery alone would allow.
-- A needed date gets its verdict whenever the battery alone allows some date. With no forecast, the exit code is 1, or 3 if there was a verdict to print. With 1, that verdict was printed whole, and nothing else was. A plan with no safe date at all prints nothing.
+- An accepted plan's needed date gets its verdict whenever the battery alone allows some date. If there's no forecast, the exit code is 1, or 3 if there was a verdict to print. With 1, that verdict was printed whole, and nothing else was. A plan with no safe date at all prints nothing.
 - Once the command line is accepted, an exit code of 0 or 4 means that the whole forecast was printed, with the verdict on any needed date. With 0 that date is safe, and with 4 it's short.
 
 These parts of the printing are only tested:
 - The table's headings, its Cold column, and the totals of days, positions and transmissions under it.
-- How a schedule's name is shown, and how a study's note puts its name, loss and date into words. So is the order of the notes after the first.
+- How a schedule's name is shown, and that a study's note has the right words, name and date in it.
+- The order of the forecast's notes on studies, and the wording of its note on the calendar's end.
 - The name, line number and change in each of a needed date's rows.
 - The rest of each message's wording, and that the message reaches standard error.
 - That the exit code is 3 only when the output couldn't be written.
 - The libraries that write out a figure and line up the table.
 
-**The tests.** Besides examples, they generate collars and write each one's plan in mixed units, forms and orders, with uneven amounts, times to the second and seasons that may begin or end on Feb 29. What's read is compared with what was written, to the picocoulomb. Every line of the forecast is compared with a slow model that shares none of the program's code. So are the verdict on a needed date and its rows, and each change that's offered is written back into the plan's text and run again. Those comparisons are made with and without a generated fetch season. A word that's spoiled has to be reported with its line. The generated collars start in 2027 and last for up to two years, so other years and longer lives are tried only by examples.
+**The tests.** Besides examples, they generate collars and write each one's plan in mixed units, forms and orders, with uneven amounts, times to the second and seasons that may begin or end on Feb 29. What's read is compared with what was written, to the picocoulomb. Every line of the forecast is compared with a slow model that shares none of the program's code. So are the verdict on a needed date, its rows and its notes, and each change that's offered is written back into the plan's text and run again. Those comparisons are made with and without a generated fetch season. A word that's spoiled has to be reported with its line. The generated collars start in 2027 and last for up to two years, so other years and longer lives are tried only by examples.
 
 The forecast is only as good as the plan. It knows nothing of self-discharge, slow fixes under trees or repeated transmissions, unless you allow for them in the draws, the costs or the reserve.
 
