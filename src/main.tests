@@ -740,7 +740,8 @@ test "a needed date gets its advice though the fetch season is out of reach" wit
   })
 }
 
-test "and its notes on lost studies" with scenarios {
+test "a needed date gets its notes on lost studies though the fetch season is out of reach"
+    with scenarios {
   plan = """
     start 2028-12-20
     battery 2 Ah

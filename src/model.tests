@@ -205,7 +205,11 @@ test "the forecast matches a slow model, in any units" (collar: Collar, style: u
   expect program(collar, style) == model(collar)
 }
 
-test "so does one with a fetch season" (collar: Collar, style: u32, fetch: Span) {
+test "the forecast matches the model with a fetch season" (
+  collar: Collar,
+  style: u32,
+  fetch: Span,
+) {
   set_time_limit(120s)
   expect program(collar, style, fetch) == model(collar, fetch)
 }
@@ -231,14 +235,14 @@ pub fn long_lived(start: DayOfYear) -> Collar {
   }
 }
 
-test "so does that of a long-lived collar, whenever it starts" {
+test "a long-lived collar's forecast matches the model, whenever it starts" {
   collar = long_lived(each(0, 58, 200, 364))
   :forecast(expected) = model(collar) else panic("this collar has a safe date")
   expect expected.size > 23
   expect program(collar) == :forecast(expected)
 }
 
-test "and with a season that begins or ends on Feb 29, in a leap year and a common one" {
+test "a season that begins or ends on Feb 29 matches the model, in a leap year and a common one" {
   other: Edge = each(:leap_day, :day(58), :day(59), :month(2), :month(11))
   span: Span = each(:yearly(:leap_day, other), :yearly(other, :leap_day))
   study = Recording { interval: 13, starting: 5, span, longer_by: 7, later_by: 59 }
@@ -246,7 +250,7 @@ test "and with a season that begins or ends on Feb 29, in a leap year and a comm
   expect program(collar) == model(collar)
 }
 
-test "and with a note of each kind" {
+test "a forecast with each kind of note on a study matches the model" {
   spans: [Span; 3] = [:once(0, 9), :once(10, 364), :once(364, 0)]
   var collar = Collar { ..long_lived(10), battery: 40 }
   for index, span in spans {
@@ -258,7 +262,7 @@ test "and with a note of each kind" {
   expect program(collar) == :forecast(expected)
 }
 
-test "and with a fetch season of any month, though some are too cold to drop off in" {
+test "a fetch season of any month matches the model, though some are too cold to drop off in" {
   collar = Collar { ..long_lived(0), release: 60, cold: [5, 60, 60, 0, 0, 60, 0, 0, 0, 0, 60, 4] }
   edge: Edge = :month(each(1..=12))
   fetch: Span = each(:yearly(edge, edge), :yearly(edge, :leap_day))

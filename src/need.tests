@@ -128,7 +128,7 @@ test "a longer interval may cost more, by losing shared positions" {
 
 test "a changed schedule keeps its season and its starting time" {
   // The study takes 1 position on its first day, and then 4 a day.
-  study = repeating(hour, 23 * hour, :once(date("2027-03-02"), date("2027-03-04")))
+  study = repeating(hour, 23 * hour, period("2027-03-02", "2027-03-04"))
   plan = Plan { ..recording([study], "2027-04-01"), capacity: 209 }
   expect offered(plan, :schedule(0)) == (:interval(0, 6 * hour), "9999-12-31")
 }
@@ -161,7 +161,7 @@ test "an offer's latest date is in the fetch season" {
     == (:stretch(2), "2027-04-10")
 }
 
-test "and passes over the season's days that are too cold to drop off on" {
+test "an offer's latest date passes over the fetch season's days that are too cold to drop off on" {
   // With a position a day, the drop-off fits in the first March, but not in the second.
   var plan = Plan { ..recording([repeating(hour * 23)], "2027-03-31"), release: 469 }
   plan.cold[2] = 10_000

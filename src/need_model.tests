@@ -184,7 +184,7 @@ test "the verdict and the changes match a slow model" (
   expect program(lines) == model(collar, lines, day)
 }
 
-test "so do those of a long-lived collar, however short it falls" {
+test "a long-lived collar's verdict and changes match the model, however short it falls" {
   set_time_limit(120s)
   collar = Collar {
     ..long_lived(200),

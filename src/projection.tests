@@ -1,4 +1,4 @@
-import ./helpers { date, hour, idle_collar, repeating }
+import ./helpers { date, hour, idle_collar, period, repeating }
 
 test "a day costs its draw, its positions and its transmissions" {
   plan = Plan {
@@ -17,8 +17,8 @@ test "a day costs its draw, its positions and its transmissions" {
 }
 
 test "the count toward a transmission carries across days, seasons and New Year" {
-  autumn = repeating(8 * hour, season: :once(date("2027-12-28"), date("2027-12-30")))
-  winter = repeating(12 * hour, season: :once(date("2028-01-02"), date("2028-01-05")))
+  autumn = repeating(8 * hour, season: period("2027-12-28", "2027-12-30"))
+  winter = repeating(12 * hour, season: period("2028-01-02", "2028-01-05"))
   plan = Plan {
     ..idle_collar("2027-12-28"),
     daily_draw: 111,

@@ -9,7 +9,7 @@ fn ending(plan: Plan) -> Text {
 }
 
 fn with_study(first: Str, last: Str) -> Plan {
-  study = repeating(hour, season: :once(date(first), date(last)))
+  study = repeating(hour, season: period(first, last))
   Plan { ..idle_collar("2027-03-01"), daily_draw: 100, schedules: [study] }
 }
 
@@ -52,7 +52,7 @@ test "a yearly study gets a note if the release is in a run, and isn't its last 
   expect notes_on(yearly(each((3, 10), (3, 11)), (3, 10))) == ""
 }
 
-test "or if it never runs in the collar's life" {
+test "a yearly study gets a note if it never runs in the collar's life" {
   expect notes_on(yearly((3, 11), (3, 20))) == missed("2027-03-11")
   expect notes_on(yearly((2, 1), (2, 28))) == missed("2028-02-01")
   expect notes_on(yearly((2, 1), (3, 1))) == ""
@@ -73,7 +73,7 @@ test "no note has a date past the end of the calendar" {
 }
 
 test "every note is printed, in the plan's order" {
-  ended = repeating(hour, season: :once(date("2027-01-01"), date("2027-01-02")))
+  ended = repeating(hour, season: period("2027-01-01", "2027-01-02"))
   plan = Plan {
     ..idle_collar("9999-12-01"),
     schedules: ["b", "a", "a"].map(name => Schedule { ..ended, name }),
@@ -125,12 +125,12 @@ test "the end of the calendar gets a note" {
     == "9999-12-31\nNote: the calendar ends here, so the battery may last longer\n"
 }
 
-test "no figure is rounded in the battery's favor" {
+test "a charge is rounded down or up to 0.1 mAh" {
   expect (mah_down(one_mah - 1), mah_down(one_mah)) == ("0.9", "1.0")
   expect (mah_up(one_mah), mah_up(one_mah + 1)) == ("1.0", "1.1")
 }
 
-test "nor is any figure in a forecast" {
+test "no figure in a forecast is rounded in the battery's favor" {
   plan = Plan {
     ..idle_collar("2027-03-01"),
     capacity: 10 * one_mah - 1,
@@ -146,7 +146,7 @@ test "nor is any figure in a forecast" {
   expect lines[9] == "Dropping off: uses 1.1 mAh, and leaves 3.9 mAh"
 }
 
-test "nor is what's spare on the needed date, or what it's short by" {
+test "what's spare on the needed date is rounded down, and a shortfall up" {
   line = each(
     (0, "safe with 0.0 mAh to spare"),
     (one_mah - 1, "safe with 0.9 mAh to spare"),

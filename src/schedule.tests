@@ -1,4 +1,4 @@
-import ./helpers { date, hour, repeating }
+import ./helpers { date, hour, period, repeating }
 
 // The positions on each day from the collar's first, which is 2027-03-01.
 fn daily(schedules: [Schedule], last: Str) -> List<Int> {
@@ -24,7 +24,7 @@ test "a cycle runs on across midnight" {
 }
 
 test "a cycle counts from its season's first day, even if the collar starts later" {
-  season = Season.once(date("2027-02-28"), date("2027-03-04"))
+  season = period("2027-02-28", "2027-03-04")
   expect daily([repeating(48 * hour, season: season)], "2027-03-06") == [0, 1, 0, 1, 0, 0]
 }
 

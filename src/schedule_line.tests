@@ -1,4 +1,4 @@
-import ./helpers { date, hour, repeating }
+import ./helpers { date, hour, period, repeating, yearly }
 
 fn schedule_of(line: Str) -> Schedule {
   var words = Words(line)
@@ -19,11 +19,9 @@ test "a schedule needs only a name and an interval" {
 
 test "a season is a pair of dates, or comes round every year" {
   expect schedule_of("test every 1 h from 2027-06-01 to 2027-06-01 starting 01:00")
-    == repeating(hour, hour, :once(date("2027-06-01"), date("2027-06-01")))
-  expect schedule_of("test every 1 h from Dec 15 to Feb 29").season
-    == :yearly(MonthDay { month: 12, day: 15 }, MonthDay { month: 2, day: 29 })
-  expect schedule_of("test every 1 h from May to June").season
-    == :yearly(MonthDay { month: 5, day: 1 }, MonthDay { month: 6, day: 31 })
+    == repeating(hour, hour, period("2027-06-01", "2027-06-01"))
+  expect schedule_of("test every 1 h from Dec 15 to Feb 29").season == yearly((12, 15), (2, 29))
+  expect schedule_of("test every 1 h from May to June").season == yearly((5, 1), (6, 31))
 }
 
 test "a mistake in a schedule is explained" {

@@ -1,4 +1,4 @@
-import ./helpers { date, yearly }
+import ./helpers { date, period, yearly }
 
 fn elapsed(season: Season, day: Str) -> Int? { season.days_elapsed(date("2027-02-10"), date(day)) }
 
@@ -9,7 +9,7 @@ test "a schedule with no season counts from the collar's first day" {
 }
 
 test "a study period includes both its ends, and doesn't come round again" {
-  june = Season.once(date("2027-06-01"), date("2027-06-30"))
+  june = period("2027-06-01", "2027-06-30")
   expect elapsed(june, "2027-06-01") == 0
   expect elapsed(june, "2027-06-30") == 29
   expect elapsed(june, each("2027-05-31", "2027-07-01", "2028-06-15")) is none
@@ -62,7 +62,7 @@ test "a yearly season agrees with a walk through the calendar" (first: MonthDay,
   check_by_walking_the_calendar(first, last)
 }
 
-test "so does one between any two awkward days" {
+test "a season between any two awkward days agrees with a walk through the calendar" {
   days: List<(time.Month, time.Day)> = [(1, 1), (2, 28), (2, 29), (2, 31), (3, 1), (12, 31)]
   for first in days {
     for last in days {
