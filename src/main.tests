@@ -52,8 +52,19 @@ fn with_tool(scene: fn()) {
   scenarios.run(main, autostart: false, files: [("plan", small_plan)], scene)
 }
 
+// Gives the command this plan on standard input.
+fn run_plan(plan: Str) -> CommandResult {
+  var ran = CommandResult {}
+  with_tool(() => { ran = run_command("-", input: plan) })
+  ran
+}
+
 fn refusal(exit_code: u8, message: Str) -> CommandResult {
   CommandResult { exit_code, stderr: "collar: {message}\n" }
+}
+
+fn never_safe(start: Str) -> CommandResult {
+  refusal(1, "no release date is safe: even on {start}, the charge would end below the reserve")
 }
 
 fn out_of_reach(battery_alone: Str, stdout: Str) -> CommandResult {
@@ -75,35 +86,31 @@ test "a comment needn't be UTF-8" with scenarios {
   })
 }
 
-test "a plan with no safe date exits with 1" with scenarios {
-  with_tool(() => {
-    expect run_command("-", input: small_plan.replace("10%", "99%")) == refusal(
-      1,
-      "no release date is safe: even on 2027-01-30, the charge would end below the reserve",
-    )
-  })
-}
-
 test "a needed date gets a verdict after the forecast, and exits with 4 if it's short"
     with scenarios {
-  with_tool(() => {
-    expect run_command("-", input: small_plan + "\nneed 2027-03-19") == CommandResult {
-      stdout: small_forecast + "\nNeeded date: 2027-03-19, safe with 9.6 mAh to spare\n",
-    }
+  expect run_plan(small_plan + "\nneed 2027-03-19") == CommandResult {
+    stdout: small_forecast + "\nNeeded date: 2027-03-19, safe with 9.6 mAh to spare\n",
+  }
 
-    expect run_command("-", input: small_plan + "\nneed 2027-03-20") == CommandResult {
-      exit_code: 4,
-      stdout: small_forecast + "\nNeeded date: 2027-03-20, short by 0.8 mAh\n" + small_advice,
-    }
-  })
+  expect run_plan(small_plan + "\nneed 2027-03-20") == CommandResult {
+    exit_code: 4,
+    stdout: small_forecast + "\nNeeded date: 2027-03-20, short by 0.8 mAh\n" + small_advice,
+  }
 }
 
-test "a needed date makes no difference to a plan with no safe date" with scenarios {
-  with_tool(() => {
-    hopeless = small_plan.replace("10%", "99%")
-    expect run_command("-", input: hopeless + "\nneed 2028-05-01")
-      == run_command("-", input: hopeless)
-  })
+test "a plan with no safe date exits with 1, and its needed date gets no verdict" with scenarios {
+  tiny_battery = """
+    start 2027-05-01
+    battery 13 mAh
+    reserve 15%
+    draw 150 uA
+    position 2 mAh
+    transmit 4 mAh after 7 positions
+    schedule usual every 4 h
+    """
+  need_line = each("", "\nneed 2028-05-01")
+  expect run_plan(tiny_battery + need_line) == never_safe("2027-05-01")
+  expect run_plan(small_plan.replace("10%", "99%") + need_line) == never_safe("2027-01-30")
 }
 
 test "a plan that's wrong or missing exits with 2, and gets no forecast" with scenarios {
@@ -141,27 +148,7 @@ test "a reader that goes away ends the tool with 141" with scenarios {
 }
 
 // The owner's examples of a needed date.
-const varmland_plan = """
-  # An adult female, collared in Värmland. The figures are made up: take yours from the data sheet.
-  start     2027-02-10
-  battery   13 Ah
-  reserve   15%
-
-  draw      150 uA                       # asleep
-  draw      4 mA for 90 min a day        # VHF beacon
-  position  32 mA for 75 s
-  transmit  350 mA for 40 s after 7 positions
-  release   500 mA for 3 s
-
-  cold      Nov 10%
-  cold      Dec to Feb 25%
-  cold      Mar 12.5%
-
-  schedule  usual   every 4 h
-  schedule  winter  every 1 h     from Feb 15 to Apr 15
-  schedule  denning every 30 min  from 2027-06-01 to 2027-06-30
-
-  """
+const varmland_plan: Str = embed "../examples/varmland.plan"
 
 const varmland_forecast = """
   Battery: 13000.0 mAh on 2027-02-10, with a reserve of 1950.0 mAh
@@ -206,16 +193,14 @@ test "the collar in Värmland is safe on March 1, and short on May 31" with scen
     Note: the transmit row assumes that a longer message costs no more
 
     """
-  with_tool(() => {
-    expect run_command("-", input: varmland_plan + "need 2028-03-01\n") == CommandResult {
-      stdout: varmland_forecast
-        + "\nNeeded date: 2028-03-01, safe with 471.2 mAh to spare\n"
-        + "Note: the needed date cuts schedule winter short, as it would run to 2028-04-15\n",
-    }
+  expect run_plan(varmland_plan + "need 2028-03-01\n") == CommandResult {
+    stdout: varmland_forecast
+      + "\nNeeded date: 2028-03-01, safe with 471.2 mAh to spare\n"
+      + "Note: the needed date cuts schedule winter short, as it would run to 2028-04-15\n",
+  }
 
-    expect run_command("-", input: varmland_plan + "need 2028-05-31\n")
-      == CommandResult { exit_code: 4, stdout: "{varmland_forecast}\n{advice}" }
-  })
+  expect run_plan(varmland_plan + "need 2028-05-31\n")
+    == CommandResult { exit_code: 4, stdout: "{varmland_forecast}\n{advice}" }
 }
 
 test "schedules of the same name are told apart by their lines" with scenarios {
@@ -253,9 +238,7 @@ test "schedules of the same name are told apart by their lines" with scenarios {
       all schedules: intervals times 2, latest date 2027-05-30
 
     """
-  with_tool(() => {
-    expect run_command("-", input: plan) == CommandResult { exit_code: 4, stdout }
-  })
+  expect run_plan(plan) == CommandResult { exit_code: 4, stdout }
 }
 
 test "a needed date is short in the cold, though a later date is safe" with scenarios {
@@ -293,9 +276,7 @@ test "a needed date is short in the cold, though a later date is safe" with scen
       usual (line 9): not enough
 
     """
-  with_tool(() => {
-    expect run_command("-", input: plan) == CommandResult { exit_code: 4, stdout }
-  })
+  expect run_plan(plan) == CommandResult { exit_code: 4, stdout }
 }
 
 test "a needed date may leave nothing to spare, and follows the notes" with scenarios {
@@ -330,9 +311,7 @@ test "a needed date may leave nothing to spare, and follows the notes" with scen
     Note: the needed date misses schedule den, which begins on 2027-06-01
 
     """
-  with_tool(() => {
-    expect run_command("-", input: plan) == CommandResult { stdout }
-  })
+  expect run_plan(plan) == CommandResult { stdout }
 }
 
 test "a shortfall may be more than any battery" with scenarios {
@@ -367,9 +346,7 @@ test "a shortfall may be more than any battery" with scenarios {
       usual (line 7): not enough
 
     """
-  with_tool(() => {
-    expect run_command("-", input: plan) == CommandResult { exit_code: 4, stdout }
-  })
+  expect run_plan(plan) == CommandResult { exit_code: 4, stdout }
 }
 
 test "a needed date before the start exits with 2" with scenarios {
@@ -383,29 +360,8 @@ test "a needed date before the start exits with 2" with scenarios {
     transmit 1 mAh after 7 positions
     schedule usual every 4 h
     """
-  with_tool(() => {
-    expect run_command("-", input: plan)
-      == refusal(2, "line 3: the needed date, 2027-04-30, is before the start, 2027-05-01")
-  })
-}
-
-test "a needed date gets no verdict if no date is safe" with scenarios {
-  plan = """
-    start 2027-05-01
-    battery 13 mAh
-    reserve 15%
-    draw 150 uA
-    position 2 mAh
-    transmit 4 mAh after 7 positions
-    schedule usual every 4 h
-    need 2028-05-01
-    """
-  with_tool(() => {
-    expect run_command("-", input: plan) == refusal(
-      1,
-      "no release date is safe: even on 2027-05-01, the charge would end below the reserve",
-    )
-  })
+  expect run_plan(plan)
+    == refusal(2, "line 3: the needed date, 2027-04-30, is before the start, 2027-05-01")
 }
 
 // The owner's examples of a fetch season. Their tables begin as the one with no season does.
@@ -424,21 +380,15 @@ test "the collar in Värmland drops off in September, and a needed date's verdic
     Note: the battery alone would allow 2028-03-11, but the collar can't be fetched then
 
     """
-  with_tool(() => {
-    expect run_command("-", input: varmland_plan + "fetch from May to Sep\n")
-      == CommandResult { stdout }
-    expect run_command("-", input: varmland_plan + "need 2027-08-15\nfetch from May to Sep\n")
-      == CommandResult {
-        stdout: stdout + "\nNeeded date: 2027-08-15, safe with 4717.3 mAh to spare\n",
-      }
-  })
+  expect run_plan(varmland_plan + "fetch from May to Sep\n") == CommandResult { stdout }
+  expect run_plan(varmland_plan + "need 2027-08-15\nfetch from May to Sep\n") == CommandResult {
+    stdout: stdout + "\nNeeded date: 2027-08-15, safe with 4717.3 mAh to spare\n",
+  }
 }
 
 test "a release date on the fetch season's last day stays as it is" with scenarios {
-  with_tool(() => {
-    expect run_command("-", input: varmland_plan + "fetch from Nov 15 to Mar 11\n")
-      == CommandResult { stdout: varmland_forecast }
-  })
+  expect run_plan(varmland_plan + "fetch from Nov 15 to Mar 11\n")
+    == CommandResult { stdout: varmland_forecast }
 }
 
 test "a date that moves to Feb 29 pays February's penalty for the drop-off" with scenarios {
@@ -454,10 +404,7 @@ test "a date that moves to Feb 29 pays February's penalty for the drop-off" with
     Note: schedule winter is cut short, as it would run to 2028-04-15
 
     """
-  with_tool(() => {
-    expect run_command("-", input: varmland_plan + "fetch from Dec 1 to Feb 29\n")
-      == CommandResult { stdout }
-  })
+  expect run_plan(varmland_plan + "fetch from Dec 1 to Feb 29\n") == CommandResult { stdout }
 }
 
 test "a fetch period may cut a month and a study short" with scenarios {
@@ -474,10 +421,8 @@ test "a fetch period may cut a month and a study short" with scenarios {
     Note: schedule denning is cut short, as it would run to 2027-06-30
 
     """
-  with_tool(() => {
-    expect run_command("-", input: varmland_plan + "fetch from 2027-05-01 to 2027-06-10\n")
-      == CommandResult { stdout }
-  })
+  expect run_plan(varmland_plan + "fetch from 2027-05-01 to 2027-06-10\n")
+    == CommandResult { stdout }
 }
 
 const short_lived_plan = """
@@ -503,27 +448,18 @@ test "a fetch season that leaves no date exits with 1, and is named as the reaso
       usual (line 7): not enough
 
     """
-  with_tool(() => {
-    expect run_command("-", input: plan) == out_of_reach("2027-03-31", "")
-    expect run_command("-", input: plan + "need 2027-05-01\n") == out_of_reach("2027-03-31", advice)
-    for input in [plan, plan + "need 2027-05-01\n"] {
-      expect run_command("-", input: input.replace("10%", "99%")) == refusal(
-        1,
-        "no release date is safe: even on 2027-02-10, the charge would end below the reserve",
-      )
-    }
-  })
+  expect run_plan(plan) == out_of_reach("2027-03-31", "")
+  expect run_plan(plan + "need 2027-05-01\n") == out_of_reach("2027-03-31", advice)
+  for input in [plan, plan + "need 2027-05-01\n"] {
+    expect run_plan(input.replace("10%", "99%")) == never_safe("2027-02-10")
+  }
 }
 
 test "a needed date outside the fetch season, or a second season, exits with 2" with scenarios {
-  with_tool(() => {
-    expect run_command("-", input: varmland_plan + "need 2028-03-01\nfetch from May to Sep\n")
-      == refusal(2, "line 20: the needed date, 2028-03-01, is outside the fetch season")
-    expect run_command(
-      "-",
-      input: short_lived_plan + "fetch from Feb to Mar\nfetch from May to Sep\n",
-    ) == refusal(2, "line 9: the fetch season is given twice")
-  })
+  expect run_plan(varmland_plan + "need 2028-03-01\nfetch from May to Sep\n")
+    == refusal(2, "line 20: the needed date, 2028-03-01, is outside the fetch season")
+  expect run_plan(short_lived_plan + "fetch from Feb to Mar\nfetch from May to Sep\n")
+    == refusal(2, "line 9: the fetch season is given twice")
 }
 
 // The owner's examples of a lost schedule.
@@ -563,24 +499,29 @@ test "a plan that's cut off names only the schedule that's left" with scenarios 
     Latest safe release date: 2028-10-15
 
     """
-  with_tool(() => {
-    expect run_command("-", input: varmland_plan.cut_text("schedule  winter").0)
-      == CommandResult { stdout }
-  })
+  expect run_plan(varmland_plan.cut_text("schedule  winter").0) == CommandResult { stdout }
 }
 
 test "a schedule that's joined to a comment isn't named" with scenarios {
-  with_tool(() => {
-    joined = run_command(
-      "-",
-      input: varmland_plan + "# studiesschedule summer every 1 h from Jul to Aug\n",
-    )
-    expect joined.stdout.lines()[1] == "Schedules counted: usual, winter, denning"
-    expect joined == CommandResult { stdout: varmland_forecast }
-  })
+  joined = run_plan(varmland_plan + "# studiesschedule summer every 1 h from Jul to Aug\n")
+  expect joined.stdout.lines()[1] == "Schedules counted: usual, winter, denning"
+  expect joined == CommandResult { stdout: varmland_forecast }
 }
 
-// The owner's examples of a lost study.
+// A day costs 11 mAh, so the battery lasts for 163 days. The schedule is on line 7.
+fn half_year_plan(start: Str) -> Text {
+  """
+    start {start}
+    battery 2 Ah
+    reserve 10%
+    draw 5 mAh a day
+    position 0.5 mAh
+    transmit 3 mAh after 6 positions
+    schedule usual every 4 h
+
+    """
+}
+
 test "a needed date that's safe may miss a study" with scenarios {
   plan = varmland_plan + """
     schedule calving every 30 min from 2028-02-01 to 2028-02-10
@@ -601,9 +542,7 @@ test "a needed date that's safe may miss a study" with scenarios {
     Note: the needed date misses schedule calving, which begins on 2028-02-01
 
     """
-  with_tool(() => {
-    expect run_command("-", input: plan) == CommandResult { stdout }
-  })
+  expect run_plan(plan) == CommandResult { stdout }
 }
 
 test "both dates may miss a yearly study" with scenarios {
@@ -627,21 +566,12 @@ test "both dates may miss a yearly study" with scenarios {
     Note: the needed date misses schedule autumn, which begins on 2027-10-01
 
     """
-  with_tool(() => {
-    expect run_command("-", input: plan) == CommandResult { stdout }
-  })
+  expect run_plan(plan) == CommandResult { stdout }
 }
 
 test "a needed date on the release date repeats its notes, but for a period that's over"
     with scenarios {
-  plan = """
-    start 2027-12-20
-    battery 2 Ah
-    reserve 10%
-    draw 5 mAh a day
-    position 0.5 mAh
-    transmit 3 mAh after 6 positions
-    schedule usual every 4 h
+  plan = half_year_plan("2027-12-20") + """
     schedule snow every 2 h from Dec 1 to Feb 29
     schedule old every 1 h from 2027-01-01 to 2027-01-31
     schedule snow every 6 h from Feb 29 to Mar 1
@@ -671,20 +601,11 @@ test "a needed date on the release date repeats its notes, but for a period that
     Note: the needed date cuts schedule snow short, as it would run to 2028-03-01
 
     """
-  with_tool(() => {
-    expect run_command("-", input: plan) == CommandResult { stdout }
-  })
+  expect run_plan(plan) == CommandResult { stdout }
 }
 
 test "the needed date's notes are in the plan's order, whatever their kind" with scenarios {
-  plan = """
-    start 2027-12-20
-    battery 2 Ah
-    reserve 10%
-    draw 5 mAh a day
-    position 0.5 mAh
-    transmit 3 mAh after 6 positions
-    schedule usual every 4 h
+  plan = half_year_plan("2027-12-20") + """
     schedule pups every 2 h from May to Jun
     schedule moose every 3 h from 2028-04-20 to 2028-05-10
     schedule leap every 1 h from Feb 29 to Feb 29
@@ -715,9 +636,7 @@ test "the needed date's notes are in the plan's order, whatever their kind" with
     Note: the needed date cuts schedule moose short, as it would run to 2028-05-10
 
     """
-  with_tool(() => {
-    expect run_command("-", input: plan) == CommandResult { stdout }
-  })
+  expect run_plan(plan) == CommandResult { stdout }
 }
 
 // The owner's examples of a fetch season that's out of reach.
@@ -735,21 +654,12 @@ test "a needed date gets its advice though the fetch season is out of reach" wit
     Note: the transmit row assumes that a longer message costs no more
 
     """
-  with_tool(() => {
-    expect run_command("-", input: plan) == out_of_reach("2028-03-11", stdout)
-  })
+  expect run_plan(plan) == out_of_reach("2028-03-11", stdout)
 }
 
 test "a needed date gets its notes on lost studies though the fetch season is out of reach"
     with scenarios {
-  plan = """
-    start 2028-12-20
-    battery 2 Ah
-    reserve 10%
-    draw 5 mAh a day
-    position 0.5 mAh
-    transmit 3 mAh after 6 positions
-    schedule usual every 4 h
+  plan = half_year_plan("2028-12-20") + """
     schedule leap every 1 h from Feb 29 to Feb 29
     schedule summer every 2 h from Jun to Aug
     fetch from Jul to Sep
@@ -769,7 +679,5 @@ test "a needed date gets its notes on lost studies though the fetch season is ou
     Note: the needed date cuts schedule summer short, as it would run to 2029-08-31
 
     """
-  with_tool(() => {
-    expect run_command("-", input: plan) == out_of_reach("2029-05-31", stdout)
-  })
+  expect run_plan(plan) == out_of_reach("2029-05-31", stdout)
 }
