@@ -1,59 +1,16 @@
 // These tests run the real main on a simulated machine.
 import server/scenarios { CommandResult, run_command, start_command, write_file }
-
-// A day costs 6 + 2.4 mAh and a transmission 2 mAh, before the cold.
-const small_plan = """
-  start     2027-01-30
-  battery   0.6 Ah
-  reserve   10%   # of the battery
-  draw      250 uA
-  position  32 mA for 45 s
-  transmit  360 mA for 20 s after 8 positions
-  release   1 A for 3.6 s
-  cold      Dec to Feb 12.5%
-  schedule  usual every 4 h
-  schedule  study every 2 h from 2027-03-01 to 2027-03-02
-  """
-
-// Worked out by hand. March 1 and 2 cost 6 + 4.8 mAh each, and the 20th would end with 60.2 mAh,
-// which is over the reserve until the drop-off is paid for.
-const small_forecast = """
-  Battery: 600.0 mAh on 2027-01-30, with a reserve of 60.0 mAh
-  Schedules counted: usual, study
-
-  Month      Cold  Positions  Transmissions  Used mAh  Left mAh  Over reserve mAh
-  2027-01  +12.5%         12              1      21.2     578.8             518.8
-  2027-02  +12.5%        168             21     311.9     267.0             207.0
-  2027-03       -        126             16     196.4      70.6              10.6
-
-  Days: 49
-  Positions: 306, with 2 not yet sent at release
-  Transmissions: 38
-  Dropping off: uses 1.0 mAh, and leaves 69.6 mAh
-
-  Latest safe release date: 2027-03-19
-
-  """
-
-// For March 20. After 9 positions there are 5 fewer transmissions, which pays for one more day. The
-// study takes as many positions at 3 h as at 2 h, since it shares fewer.
-const small_advice = """
-  One change at a time:
-    battery: 600.9 mAh, latest date 2027-03-20
-    transmit: after 9 positions, latest date 2027-03-20
-    usual (line 9): every 6 h, latest date 2027-03-27
-    study (line 10): every 4 h, latest date 2027-03-20
-    all schedules: intervals times 2, latest date 2027-04-02
-  Note: the transmit row assumes that a longer message costs no more
-
-  """
+import ./command/samples {
+  half_year_plan, short_lived_plan, small_forecast, small_plan, varmland_before, varmland_forecast,
+  varmland_plan,
+}
 
 fn with_tool(scene: fn()) {
   scenarios.run(main, autostart: false, files: [("plan", small_plan)], scene)
 }
 
 // Gives the command this plan on standard input.
-fn run_plan(plan: Str) -> CommandResult {
+pub fn run_plan(plan: Str) -> CommandResult {
   var ran = CommandResult {}
   with_tool(() => { ran = run_command("-", input: plan) })
   ran
@@ -84,18 +41,6 @@ test "a comment needn't be UTF-8" with scenarios {
     write_file("latin1", concat(["# V", [0xe4], "rmland\n", small_plan]))
     expect run_command("latin1") == CommandResult { stdout: small_forecast }
   })
-}
-
-test "a needed date gets a verdict after the forecast, and exits with 4 if it's short"
-    with scenarios {
-  expect run_plan(small_plan + "\nneed 2027-03-19") == CommandResult {
-    stdout: small_forecast + "\nNeeded date: 2027-03-19, safe with 9.6 mAh to spare\n",
-  }
-
-  expect run_plan(small_plan + "\nneed 2027-03-20") == CommandResult {
-    exit_code: 4,
-    stdout: small_forecast + "\nNeeded date: 2027-03-20, short by 0.8 mAh\n" + small_advice,
-  }
 }
 
 test "a plan with no safe date exits with 1, and its needed date gets no verdict" with scenarios {
@@ -147,208 +92,6 @@ test "a reader that goes away ends the tool with 141" with scenarios {
   })
 }
 
-// The owner's examples of a needed date.
-const varmland_plan: Str = embed "../examples/varmland.plan"
-
-const varmland_forecast = """
-  Battery: 13000.0 mAh on 2027-02-10, with a reserve of 1950.0 mAh
-  Schedules counted: usual, winter, denning
-
-  Month      Cold  Positions  Transmissions  Used mAh  Left mAh  Over reserve mAh
-  2027-02    +25%        366             52     785.8   12214.2           10264.2
-  2027-03  +12.5%        744            106    1356.6   10857.6            8907.6
-  2027-04       -        450             64     836.9   10020.7            8070.7
-  2027-05       -        186             27     526.6    9494.1            7544.1
-  2027-06       -       1440            206    2049.2    7445.0            5495.0
-  2027-07       -        186             26     522.8    6922.3            4972.3
-  2027-08       -        186             27     526.6    6395.7            4445.7
-  2027-09       -        180             26     509.2    5886.6            3936.6
-  2027-10       -        186             26     522.8    5363.9            3413.9
-  2027-11    +10%        180             26     560.1    4803.9            2853.9
-  2027-12    +25%        186             26     653.4    4150.5            2200.5
-  2028-01    +25%        186             27     658.3    3492.2            1542.2
-  2028-02    +25%        444             63    1024.3    2468.0             518.0
-  2028-03  +12.5%        264             38     483.1    1984.9              34.9
-
-  Days: 396
-  Positions: 5184, with 4 not yet sent at release
-  Transmissions: 740
-  Dropping off: uses 0.5 mAh, and leaves 1984.5 mAh
-
-  Latest safe release date: 2028-03-11
-  Note: schedule winter is cut short, as it would run to 2028-04-15
-
-  """
-
-test "the collar in Värmland is safe on March 1, and short on May 31" with scenarios {
-  advice = """
-    Needed date: 2028-05-31, short by 2206.9 mAh
-    One change at a time:
-      battery: 15596.3 mAh, latest date 2028-05-31
-      transmit: after 17 positions, latest date 2028-06-01
-      usual (line 16): not enough
-      winter (line 17): every 4 h, latest date 2028-07-16
-      denning (line 18): not enough
-      all schedules: intervals times 2, latest date 2028-10-24
-    Note: the transmit row assumes that a longer message costs no more
-
-    """
-  expect run_plan(varmland_plan + "need 2028-03-01\n") == CommandResult {
-    stdout: varmland_forecast
-      + "\nNeeded date: 2028-03-01, safe with 471.2 mAh to spare\n"
-      + "Note: the needed date cuts schedule winter short, as it would run to 2028-04-15\n",
-  }
-
-  expect run_plan(varmland_plan + "need 2028-05-31\n")
-    == CommandResult { exit_code: 4, stdout: "{varmland_forecast}\n{advice}" }
-}
-
-test "schedules of the same name are told apart by their lines" with scenarios {
-  plan = """
-    start 2027-05-01
-    need 2027-05-30
-    battery 310 mAh
-    reserve 100 mAh
-    draw 1 mAh a day
-    position 1 mAh
-    transmit 0 mAh after 50 positions
-    schedule wolf every 4 h
-    schedule wolf every 3 h
-    """
-  stdout = """
-    Battery: 310.0 mAh on 2027-05-01, with a reserve of 100.0 mAh
-    Schedules counted: wolf, wolf
-
-    Month    Cold  Positions  Transmissions  Used mAh  Left mAh  Over reserve mAh
-    2027-05     -        192              3     208.0     102.0               2.0
-
-    Days: 16
-    Positions: 192, with 42 not yet sent at release
-    Transmissions: 3
-    Dropping off: uses 0.0 mAh, and leaves 102.0 mAh
-
-    Latest safe release date: 2027-05-16
-
-    Needed date: 2027-05-30, short by 180.0 mAh
-    One change at a time:
-      battery: 490.0 mAh, latest date 2027-05-30
-      transmit: not enough
-      wolf (line 8): not enough
-      wolf (line 9): every 4 h, latest date 2027-05-30
-      all schedules: intervals times 2, latest date 2027-05-30
-
-    """
-  expect run_plan(plan) == CommandResult { exit_code: 4, stdout }
-}
-
-test "a needed date is short in the cold, though a later date is safe" with scenarios {
-  plan = """
-    start 2027-03-01
-    battery 1000 mAh
-    reserve 100 mAh
-    draw 1 mAh a day
-    position 0 mAh
-    transmit 0 mAh after 7 positions
-    release 850 mAh
-    cold Mar 10%
-    schedule usual every 4 h
-    need 2027-03-31
-    """
-  stdout = """
-    Battery: 1000.0 mAh on 2027-03-01, with a reserve of 100.0 mAh
-    Schedules counted: usual
-
-    Month    Cold  Positions  Transmissions  Used mAh  Left mAh  Over reserve mAh
-    2027-03  +10%        186             26      34.1     965.9             865.9
-    2027-04     -         90             13      15.0     950.9             850.9
-
-    Days: 46
-    Positions: 276, with 3 not yet sent at release
-    Transmissions: 39
-    Dropping off: uses 850.0 mAh, and leaves 100.9 mAh
-
-    Latest safe release date: 2027-04-15
-
-    Needed date: 2027-03-31, short by 69.1 mAh
-    One change at a time:
-      battery: 1069.1 mAh, latest date 2027-06-24
-      transmit: not enough
-      usual (line 9): not enough
-
-    """
-  expect run_plan(plan) == CommandResult { exit_code: 4, stdout }
-}
-
-test "a needed date may leave nothing to spare, and follows the notes" with scenarios {
-  plan = """
-    need 2027-05-01
-    start 2027-05-01
-    battery 110 mAh
-    reserve 100 mAh
-    draw 1 mAh a day
-    position 1 mAh
-    transmit 1 mAh after 3 positions
-    release 1 mAh
-    schedule usual every 4 h
-    schedule den every 30 min from 2027-06-01 to 2027-06-30
-    """
-  stdout = """
-    Battery: 110.0 mAh on 2027-05-01, with a reserve of 100.0 mAh
-    Schedules counted: usual, den
-
-    Month    Cold  Positions  Transmissions  Used mAh  Left mAh  Over reserve mAh
-    2027-05     -          6              2       9.0     101.0               1.0
-
-    Days: 1
-    Positions: 6, with 0 not yet sent at release
-    Transmissions: 2
-    Dropping off: uses 1.0 mAh, and leaves 100.0 mAh
-
-    Latest safe release date: 2027-05-01
-    Note: schedule den begins on 2027-06-01, after the release date
-
-    Needed date: 2027-05-01, safe with 0.0 mAh to spare
-    Note: the needed date misses schedule den, which begins on 2027-06-01
-
-    """
-  expect run_plan(plan) == CommandResult { stdout }
-}
-
-test "a shortfall may be more than any battery" with scenarios {
-  plan = """
-    start 2027-01-01
-    battery 2000 Ah
-    reserve 50%
-    draw 100 Ah a day
-    position 1 mAh
-    transmit 1 mAh after 4 positions
-    schedule usual every 6 h
-    need 2027-12-31
-    """
-  stdout = """
-    Battery: 2000000.0 mAh on 2027-01-01, with a reserve of 1000000.0 mAh
-    Schedules counted: usual
-
-    Month    Cold  Positions  Transmissions  Used mAh   Left mAh  Over reserve mAh
-    2027-01     -         36              9  900045.0  1099955.0           99955.0
-
-    Days: 9
-    Positions: 36, with 0 not yet sent at release
-    Transmissions: 9
-    Dropping off: uses 0.0 mAh, and leaves 1099955.0 mAh
-
-    Latest safe release date: 2027-01-09
-
-    Needed date: 2027-12-31, short by 35501825.0 mAh
-    One change at a time:
-      battery: not enough
-      transmit: not enough
-      usual (line 7): not enough
-
-    """
-  expect run_plan(plan) == CommandResult { exit_code: 4, stdout }
-}
-
 test "a needed date before the start exits with 2" with scenarios {
   plan = """
     need 2027-04-30
@@ -363,9 +106,6 @@ test "a needed date before the start exits with 2" with scenarios {
   expect run_plan(plan)
     == refusal(2, "line 3: the needed date, 2027-04-30, is before the start, 2027-05-01")
 }
-
-// The owner's examples of a fetch season. Their tables begin as the one with no season does.
-fn varmland_before(month: Str) -> Text { Text(varmland_forecast.cut_text(month).0) }
 
 test "the collar in Värmland drops off in September, and a needed date's verdict follows the note"
     with scenarios {
@@ -425,17 +165,6 @@ test "a fetch period may cut a month and a study short" with scenarios {
     == CommandResult { stdout }
 }
 
-const short_lived_plan = """
-  start 2027-02-10
-  battery 1 Ah
-  reserve 10%
-  draw 12 mAh a day
-  position 0.5 mAh
-  transmit 3 mAh after 6 positions
-  schedule usual every 4 h
-
-  """
-
 test "a fetch season that leaves no date exits with 1, and is named as the reason" with scenarios {
   plan = short_lived_plan + "fetch from May to Sep\n"
 
@@ -462,7 +191,6 @@ test "a needed date outside the fetch season, or a second season, exits with 2" 
     == refusal(2, "line 9: the fetch season is given twice")
 }
 
-// The owner's examples of a lost schedule.
 test "a plan that's cut off names only the schedule that's left" with scenarios {
   stdout = """
     Battery: 13000.0 mAh on 2027-02-10, with a reserve of 1950.0 mAh
@@ -506,20 +234,6 @@ test "a schedule that's joined to a comment isn't named" with scenarios {
   joined = run_plan(varmland_plan + "# studiesschedule summer every 1 h from Jul to Aug\n")
   expect joined.stdout.lines()[1] == "Schedules counted: usual, winter, denning"
   expect joined == CommandResult { stdout: varmland_forecast }
-}
-
-// A day costs 11 mAh, so the battery lasts for 163 days. The schedule is on line 7.
-fn half_year_plan(start: Str) -> Text {
-  """
-    start {start}
-    battery 2 Ah
-    reserve 10%
-    draw 5 mAh a day
-    position 0.5 mAh
-    transmit 3 mAh after 6 positions
-    schedule usual every 4 h
-
-    """
 }
 
 test "a needed date that's safe may miss a study" with scenarios {
@@ -639,7 +353,6 @@ test "the needed date's notes are in the plan's order, whatever their kind" with
   expect run_plan(plan) == CommandResult { stdout }
 }
 
-// The owner's examples of a fetch season that's out of reach.
 test "a needed date gets its advice though the fetch season is out of reach" with scenarios {
   plan = varmland_plan + "fetch from 2028-06-01 to 2028-08-31\nneed 2028-06-01\n"
   stdout = """
