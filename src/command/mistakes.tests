@@ -1,0 +1,26 @@
+// The plans that the command refuses, and where it says that the mistake is.
+import server/scenarios { CommandResult }
+import ../main { refusal, run_plan }
+import ./samples { short_lived_plan, varmland_plan }
+
+test "a needed date before the start exits with 2" with scenarios {
+  plan = """
+    need 2027-04-30
+    battery 1 Ah
+    start 2027-05-01
+    reserve 10%
+    draw 1 mAh a day
+    position 1 mAh
+    transmit 1 mAh after 7 positions
+    schedule usual every 4 h
+    """
+  expect run_plan(plan)
+    == refusal(2, "line 3: the needed date, 2027-04-30, is before the start, 2027-05-01")
+}
+
+test "a needed date outside the fetch season, or a second season, exits with 2" with scenarios {
+  expect run_plan(varmland_plan + "need 2028-03-01\nfetch from May to Sep\n")
+    == refusal(2, "line 20: the needed date, 2028-03-01, is outside the fetch season")
+  expect run_plan(short_lived_plan + "fetch from Feb to Mar\nfetch from May to Sep\n")
+    == refusal(2, "line 9: the fetch season is given twice")
+}
