@@ -6,7 +6,7 @@ import ./command/samples {
   varmland_plan,
 }
 
-fn with_tool(scene: fn()) {
+pub fn with_tool(scene: fn()) {
   scenarios.run(main, autostart: false, files: [("plan", small_plan)], scene)
 }
 

@@ -96,3 +96,38 @@ test "a needed date gets its advice though the fetch season is out of reach" wit
     """
   expect run_plan(plan) == out_of_reach("2028-03-11", stdout)
 }
+
+test "a fetch season's last month may be too cold to drop off in" with scenarios {
+  plan = """
+    # The battery alone allows 2027-04-05, but dropping off costs double in March, so with the fetch
+    # line the answer is 2027-02-28 and not 2027-03-31.
+    start 2027-02-01
+    battery 395 mAh
+    reserve 100 mAh
+    draw 1 mAh a day
+    position 0 mAh
+    transmit 0 mAh after 1 positions
+    release 200 mAh
+    cold Mar 100%
+    schedule usual every 4 h
+    fetch from Oct to Mar
+
+    """
+  stdout = """
+    Battery: 395.0 mAh on 2027-02-01, with a reserve of 100.0 mAh
+    Schedules counted: usual
+
+    Month    Cold  Positions  Transmissions  Used mAh  Left mAh  Over reserve mAh
+    2027-02     -        168            168      28.0     367.0             267.0
+
+    Days: 28
+    Positions: 168, with 0 not yet sent at release
+    Transmissions: 168
+    Dropping off: uses 200.0 mAh, and leaves 167.0 mAh
+
+    Latest safe release date: 2027-02-28
+    Note: the battery alone would allow 2027-04-05, but the collar can't be fetched then
+
+    """
+  expect run_plan(plan) == CommandResult { stdout }
+}

@@ -1,6 +1,6 @@
 // What the command counts in a forecast.
-import server/scenarios { CommandResult }
-import ../main { run_plan }
+import server/scenarios { CommandResult, run_command, write_file }
+import ../main { run_plan, with_tool }
 import ./samples { varmland_forecast, varmland_plan }
 
 test "a plan that's cut off names only the schedule that's left" with scenarios {
@@ -46,4 +46,76 @@ test "a schedule that's joined to a comment isn't named" with scenarios {
   joined = run_plan(varmland_plan + "# studiesschedule summer every 1 h from Jul to Aug\n")
   expect joined.stdout.lines()[1] == "Schedules counted: usual, winter, denning"
   expect joined == CommandResult { stdout: varmland_forecast }
+}
+
+test "a file from a Windows editor may have mixed units and a drifting cycle" with scenarios {
+  plan = """
+    # Tik i Värmland
+    schedule usual every 300min starting 06:30
+    schedule kill every 0.125 d from 2027-11-28 to 2027-12-03 starting 00:30
+    battery 2880 C
+    reserve 80000 µAh
+    start 2027-11-20
+    draw 125000 nA
+    draw 4 mA for 0.5 h a day
+    position 0.032 A for 45000 ms
+    transmit 7200 mAs after 7 positions
+    release 3.6 As
+    cold december to Jan 33.34%
+
+    """
+  stdout = """
+    Battery: 800.0 mAh on 2027-11-20, with a reserve of 80.0 mAh
+    Schedules counted: usual, kill
+
+    Month       Cold  Positions  Transmissions  Used mAh  Left mAh  Over reserve mAh
+    2027-11        -         71             10     103.4     696.6             616.6
+    2027-12  +33.34%        169             24     360.9     335.7             255.7
+    2028-01  +33.34%        105             15     242.7      93.1              13.1
+
+    Days: 64
+    Positions: 345, with 2 not yet sent at release
+    Transmissions: 49
+    Dropping off: uses 1.4 mAh, and leaves 91.7 mAh
+
+    Latest safe release date: 2028-01-22
+
+    """
+  with_tool(() => {
+    write_file("tik.plan", "\u{feff}" + plan.replace("\n", "\r\n"))
+    expect run_command("tik.plan") == CommandResult { stdout }
+  })
+}
+
+test "a season may begin before the start, or on a Feb 29 that the year lacks" with scenarios {
+  plan = """
+    start 2029-02-10
+    battery 200 mAh
+    reserve 20 mAh
+    draw 2 mAh a day
+    position 1 mAh
+    transmit 5 mAh after 7 positions
+    schedule snow every 3 d from Dec 15 to Feb 29
+    schedule thaw every 7 h from Feb 29 to Mar 3
+    schedule den every 12 h from Apr 1 to Apr 2 starting 23:59:59
+
+    """
+  stdout = """
+    Battery: 200.0 mAh on 2029-02-10, with a reserve of 20.0 mAh
+    Schedules counted: snow, thaw, den
+
+    Month    Cold  Positions  Transmissions  Used mAh  Left mAh  Over reserve mAh
+    2029-02     -          7              1      50.0     150.0             130.0
+    2029-03     -         11              1      78.0      72.0              52.0
+    2029-04     -          3              1      52.0      20.0               0.0
+
+    Days: 72
+    Positions: 21, with 0 not yet sent at release
+    Transmissions: 3
+    Dropping off: uses 0.0 mAh, and leaves 20.0 mAh
+
+    Latest safe release date: 2029-04-22
+
+    """
+  expect run_plan(plan) == CommandResult { stdout }
 }

@@ -144,3 +144,41 @@ test "a needed date gets its notes on lost studies though the fetch season is ou
     """
   expect run_plan(plan) == out_of_reach("2029-05-31", stdout)
 }
+
+test "at the calendar's end, a study gets a note only if its date is in the calendar"
+    with scenarios {
+  plan = """
+    start 9999-11-20
+    battery 2 Ah
+    reserve 10%
+    draw 1 mAh a day
+    position 0.1 mAh
+    transmit 1 mAh after 6 positions
+    schedule snow every 4 h from Dec 1 to Feb 1
+    schedule spring every 4 h from Mar to Apr
+    schedule yule every 4 h from Dec 20 to Dec 31
+    need 9999-12-25
+
+    """
+  stdout = """
+    Battery: 2000.0 mAh on 9999-11-20, with a reserve of 200.0 mAh
+    Schedules counted: snow, spring, yule
+
+    Month    Cold  Positions  Transmissions  Used mAh  Left mAh  Over reserve mAh
+    9999-11     -          0              0      11.0    1989.0            1789.0
+    9999-12     -        186             31      80.6    1908.4            1708.4
+
+    Days: 42
+    Positions: 186, with 0 not yet sent at release
+    Transmissions: 31
+    Dropping off: uses 0.0 mAh, and leaves 1908.4 mAh
+
+    Latest safe release date: 9999-12-31
+    Note: the calendar ends here, so the battery may last longer
+
+    Needed date: 9999-12-25, safe with 1724.0 mAh to spare
+    Note: the needed date cuts schedule yule short, as it would run to 9999-12-31
+
+    """
+  expect run_plan(plan) == CommandResult { stdout }
+}

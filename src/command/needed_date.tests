@@ -196,3 +196,43 @@ test "schedules of the same name are told apart by their lines" with scenarios {
     """
   expect run_plan(plan) == CommandResult { exit_code: 4, stdout }
 }
+
+test "an interval of under an hour is offered in minutes" with scenarios {
+  plan = """
+    start 2027-06-01
+    battery 1 Ah
+    reserve 12.5%
+    draw 5 mAh a day
+    position 0.25 mAh
+    transmit 2 mAh after 10 positions
+    schedule usual every 4 h
+    schedule kill every 5 min from 2027-06-10 to 2027-06-19 starting 18:00
+    need 2027-07-15
+
+    """
+  stdout = """
+    Battery: 1000.0 mAh on 2027-06-01, with a reserve of 125.0 mAh
+    Schedules counted: usual, kill
+
+    Month    Cold  Positions  Transmissions  Used mAh  Left mAh  Over reserve mAh
+    2027-06     -       1571            157     781.8     218.2              93.2
+
+    Days: 15
+    Positions: 1571, with 1 not yet sent at release
+    Transmissions: 157
+    Dropping off: uses 0.0 mAh, and leaves 218.2 mAh
+
+    Latest safe release date: 2027-06-15
+    Note: schedule kill is cut short, as it would run to 2027-06-19
+
+    Needed date: 2027-07-15, short by 643.8 mAh
+    One change at a time:
+      battery: 1735.8 mAh, latest date 2027-07-15
+      transmit: not enough
+      usual (line 7): not enough
+      kill (line 8): every 15 min, latest date 2027-08-04
+      all schedules: intervals times 2, latest date 2027-07-15
+
+    """
+  expect run_plan(plan) == CommandResult { exit_code: 4, stdout }
+}
