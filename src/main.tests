@@ -1,10 +1,7 @@
 // These tests run the real main on a simulated machine, to try its input, help and exit codes.
 // Those in command/ do the same for what it says of a plan, with a file for each subject.
 import server/scenarios { CommandResult, run_command, start_command, write_file }
-import ./command/samples {
-  half_year_plan, short_lived_plan, small_forecast, small_plan, varmland_before, varmland_forecast,
-  varmland_plan,
-}
+import ./command/samples { small_forecast, small_plan }
 
 pub fn with_tool(scene: fn()) {
   scenarios.run(main, autostart: false, files: [("plan", small_plan)], scene)
