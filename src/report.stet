@@ -1,7 +1,6 @@
 // Writes the forecast for people to read.
 import decimal
 import printf
-import time { Date }
 import unicode
 import ./change { Change, Subject }
 import ./months { Month, by_month }
@@ -52,6 +51,19 @@ fn month_row(plan: Plan, month: Month) -> List<Text> {
 
 fn shown_name(schedule: Schedule) -> Text { printf.replace_control_chars(schedule.name) }
 
+// Every note is written as bare words, and gets its line here.
+fn add_notes(edit text: Text, notes: [Text]) {
+  claim text == (old text).bytes + note_lines(notes)
+
+  for done, note in notes {
+    invariant text == (old text).bytes + note_lines(notes[..done])
+
+    text.add("Note: {note}\n")
+  }
+}
+
+spec fn note_lines(notes: [Text]) -> [u8] { notes.flat_map(note => "Note: {note}\n".bytes) }
+
 // A study period that falls outside the collar's life may be a mistyped year, or a study that the
 // battery can't pay for.
 fn release_note(schedule: Schedule, loss: Loss) -> Text {
@@ -63,7 +75,7 @@ fn release_note(schedule: Schedule, loss: Loss) -> Text {
   }
 }
 
-fn notes(plan: Plan, release: Release) -> List<Text> {
+fn release_notes(plan: Plan, release: Release) -> List<Text> {
   // Every loss gets its note, and no other schedule gets one.
   claim every schedule in plan.schedules {
     if schedule.season.loss(plan.start, release.date) is some(loss) {
@@ -109,8 +121,7 @@ pub fn forecast(plan: Plan, release: Release) -> Text {
     "uses {decimal.text(tenths_at_least(release.cost), 1)} mAh, and leaves {decimal.text(tenths_at_most(release.left), 1)} mAh\n"
   )
   claim result.ends_with(
-    "\nLatest safe release date: {release.date}\n".bytes
-      + notes(plan, release).flat_map(note => "Note: {note}\n".bytes)
+    "\nLatest safe release date: {release.date}\n".bytes + note_lines(release_notes(plan, release))
   )
 
   // Between them is a table with every month's row.
@@ -143,13 +154,7 @@ pub fn forecast(plan: Plan, release: Release) -> Text {
   text.add("\nLatest safe release date: {release.date}\n")
   spec above_notes = text
   prove appears_at(above_notes, table_text, table_at)
-  remarks = notes(plan, release)
-  for done, note in remarks {
-    invariant text == above_notes.bytes + remarks[..done].flat_map(note => "Note: {note}\n".bytes)
-
-    text.add("Note: {note}\n")
-  }
-
+  add_notes(edit text, release_notes(plan, release))
   prove appears_at(text, table_text, table_at)
   prove text.contains(table_text)
   text
@@ -186,17 +191,8 @@ fn remedy_line(plan: Plan, remedy: Remedy) -> Text {
   "  {subject}: {change_text(offer.change)}, latest date {offer.latest}\n"
 }
 
-spec fn transmit_warning(verdict: Verdict) -> [u8] {
-  if any remedy in verdict.remedies { remedy.subject is :transmit and remedy.offer is not none } {
-    "Note: the transmit row assumes that a longer message costs no more\n".bytes
-  } else {
-    []
-  }
-}
-
 fn verdict_lines(plan: Plan, verdict: Verdict) -> Text {
-  // What's spare is rounded down, and a shortfall up. After a shortfall comes every row, in order,
-  // and then a warning just if a longer message is offered.
+  // What's spare is rounded down, and a shortfall up. After a shortfall comes every row, in order.
   claim if verdict.spare >= 0 {
     result
       == "Needed date: {verdict.date}, safe with {decimal.text(tenths_at_most(verdict.spare), 1)} mAh to spare\n"
@@ -204,7 +200,6 @@ fn verdict_lines(plan: Plan, verdict: Verdict) -> Text {
     result
       == "Needed date: {verdict.date}, short by {decimal.text(tenths_at_least(-verdict.spare), 1)} mAh\nOne change at a time:\n".bytes
         + verdict.remedies.flat_map(remedy => remedy_line(plan, remedy).bytes)
-        + transmit_warning(verdict)
   }
 
   if verdict.is_safe() {
@@ -222,43 +217,53 @@ fn verdict_lines(plan: Plan, verdict: Verdict) -> Text {
     text.add(remedy_line(plan, remedy))
   }
 
-  if verdict.remedies.any(remedy => remedy.subject is :transmit and remedy.offer is not none) {
-    text.add("Note: the transmit row assumes that a longer message costs no more\n")
-  }
-
   text
 }
 
 // A period that ends before the start isn't the needed date's doing, so it gets no note here.
-fn needed_note(schedule: Schedule, start: Date, need: Date) -> Text {
-  claim result.is_empty() == (schedule.season.loss(start, need) is none | some(:ended(_)))
+fn needed_note(schedule: Schedule, loss: Loss) -> Text? {
+  claim (result is none) == (loss is :ended(_))
 
   name = shown_name(schedule)
-  match schedule.season.loss(start, need) {
-    none | some(:ended(_)) => ""
-    some(:missed(first)) =>
-      "Note: the needed date misses schedule {name}, which begins on {first}\n"
-    some(:cut_short(last)) =>
-      "Note: the needed date cuts schedule {name} short, as it would run to {last}\n"
+  match loss {
+    :ended(_) => none
+    :missed(first) => "the needed date misses schedule {name}, which begins on {first}"
+    :cut_short(last) => "the needed date cuts schedule {name} short, as it would run to {last}"
   }
+}
+
+spec fn transmit_warning(verdict: Verdict) -> [Text] {
+  if any remedy in verdict.remedies { remedy.subject is :transmit and remedy.offer is not none } {
+    ["the transmit row assumes that a longer message costs no more"]
+  } else {
+    []
+  }
+}
+
+fn needed_notes(plan: Plan, verdict: Verdict) -> List<Text> {
+  // The warning comes first, just if a longer message is offered. Then come the notes on lost
+  // studies, in the plan's order.
+  claim result
+    == transmit_warning(verdict) + plan.schedules.filter_map(
+      schedule => needed_note(schedule, try schedule.season.loss(plan.start, verdict.date))
+    )
+
+  var found = plan.schedules.filter_map(
+    schedule => needed_note(schedule, try schedule.season.loss(plan.start, verdict.date))
+  )
+  if verdict.remedies.any(remedy => remedy.subject is :transmit and remedy.offer is not none) {
+    found.insert(0, "the transmit row assumes that a longer message costs no more")
+  }
+
+  found
 }
 
 // All that's said of a needed date. It follows the forecast, if there is one.
 pub fn needed_date(plan: Plan, verdict: Verdict) -> Text {
-  // Whether the date is safe or short, it ends with the notes on lost studies, in the plan's order.
-  claim result
-    == verdict_lines(plan, verdict).bytes
-      + plan.schedules.flat_map(schedule => needed_note(schedule, plan.start, verdict.date).bytes)
+  // Whether the date is safe or short, it ends with every note.
+  claim result == verdict_lines(plan, verdict).bytes + note_lines(needed_notes(plan, verdict))
 
   var text = verdict_lines(plan, verdict)
-  for done, schedule in plan.schedules {
-    invariant text
-      == verdict_lines(plan, verdict).bytes + plan.schedules[..done].flat_map(
-        schedule => needed_note(schedule, plan.start, verdict.date).bytes
-      )
-
-    text.add(needed_note(schedule, plan.start, verdict.date))
-  }
-
+  add_notes(edit text, needed_notes(plan, verdict))
   text
 }

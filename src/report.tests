@@ -116,7 +116,8 @@ test "a schedule's name can't control the terminal" {
   plan.schedules[0].name = "a\u{1b}[2J"
   :found(latest) = latest_safe(plan) else panic("its first day is safe")
   expect not forecast(plan, latest).contains("\u{1b}")
-  expect not needed_note(plan.schedules[0], plan.start, latest.date).contains("\u{1b}")
+  verdict = Verdict { date: latest.date, spare: 0, remedies: [] }
+  expect not needed_notes(plan, verdict)[0].contains("\u{1b}")
   expect not subject_text(plan, :schedule(0)).contains("\u{1b}")
 }
 
