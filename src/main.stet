@@ -4,7 +4,8 @@ import system
 import ./need
 import ./plan_file
 import ./release
-import ./report
+import ./report/forecast
+import ./report/needed_date
 
 // Forecasts a collar's battery by month, and finds the latest safe date for it to drop off.
 // PLAN has one setting on each line, like this:
@@ -58,7 +59,7 @@ fn main() -> u8 {
   }
 
   // A forecast is only made of the plan that was read, with its latest safe release.
-  claim before report.forecast(shown, chosen) {
+  claim before forecast.report(shown, chosen) {
     (any plan_file.parse(_) returned plan { plan == shown })
       and any release.latest_safe(plan) returned outcome {
         plan == shown and outcome == :found(chosen)
@@ -71,37 +72,37 @@ fn main() -> u8 {
   }
 
   claim after need.check(checked) returned some(found) {
-    any report.needed_date(plan, shown) returned _ { plan == checked and shown == found }
+    any needed_date.report(plan, shown) returned _ { plan == checked and shown == found }
   }
 
   // Once there's a forecast, an exit code of 0 or 4 means that it was printed whole, then any
   // verdict, and nothing else.
-  claim every report.forecast(plan, _) returned text {
+  claim every forecast.report(plan, _) returned text {
     if result == 0 and plan.need is none { io.printed() == some(text.bytes) }
   }
 
-  claim every report.forecast(_, _) returned text {
-    every report.needed_date(_, _) returned ending {
+  claim every forecast.report(_, _) returned text {
+    every needed_date.report(_, _) returned ending {
       if result == 0 or result == 4 { io.printed() == some(text.bytes + "\n".bytes + ending.bytes) }
     }
   }
 
   // With an exit code of 1, any verdict was printed whole, and nothing else was.
-  claim every report.needed_date(_, _) returned text {
+  claim every needed_date.report(_, _) returned text {
     if result == 1 { io.printed() == some(text.bytes) }
   }
 
-  claim if result == 1 and report.needed_date never called { io.printed() == some([]) }
+  claim if result == 1 and needed_date.report never called { io.printed() == some([]) }
 
   // Unless the output is lost, a forecast's needed date exits with 0 if it's safe, and otherwise
   // with 4.
   claim every need.check(_) returned found {
-    if found is some(verdict) and report.forecast called {
+    if found is some(verdict) and forecast.report called {
       result == 3 or result == if verdict.spare >= 0 { 0 } else { 4 }
     }
   }
 
-  claim if result == 4 { report.forecast called and need.check returned some(_) }
+  claim if result == 4 { forecast.report called and need.check returned some(_) }
 
   // A plan that's accepted gets a forecast unless it has no release date, and only that exits
   // with 1. It always does, unless it has a verdict to print and that's lost.
@@ -110,13 +111,13 @@ fn main() -> u8 {
       asked == plan and match outcome {
         :found(_) => result != 1
         :out_of_season(_) => result == 1 or (result == 3 and plan.need is not none)
-        :never_safe => result == 1 and report.needed_date never called
+        :never_safe => result == 1 and needed_date.report never called
       }
     }
   }
 
-  claim after release.latest_safe(_) returned :found(_) { report.forecast called }
-  claim if result == 1 { report.forecast never called }
+  claim after release.latest_safe(_) returned :found(_) { forecast.report called }
+  claim if result == 1 { forecast.report never called }
   claim if result == 1 {
     any release.latest_safe(_) returned outcome { outcome is not :found(_) }
   }
@@ -127,10 +128,10 @@ fn main() -> u8 {
   }
 
   // Once the command line is accepted, only a forecast exits with 0.
-  claim if result == 0 { report.forecast called or cli.read<Options> failed _ }
+  claim if result == 0 { forecast.report called or cli.read<Options> failed _ }
 
   // A plan that's refused gets no forecast, and the message names the line at fault.
-  claim if plan_file.parse failed _ { result == 2 and report.forecast never called }
+  claim if plan_file.parse failed _ { result == 2 and forecast.report never called }
   claim after plan_file.parse(_) failed invalid {
     any stop(_, message) returned _ {
       if invalid.line is some(line) { message.starts_with("line {line}: ") }
@@ -156,7 +157,7 @@ fn main() -> u8 {
       prove reason.ends_with(" {battery_alone}")
       exit_code = stop(:no_safe_date, reason)
       found = need.check(plan) else return exit_code
-      return print(report.needed_date(plan, found), exit_code)
+      return print(needed_date.report(plan, found), exit_code)
     }
     :never_safe => return stop(
       :no_safe_date,
@@ -164,9 +165,9 @@ fn main() -> u8 {
     )
   }
 
-  var text = report.forecast(plan, latest)
+  var text = forecast.report(plan, latest)
   verdict = need.check(plan)
-  if verdict is some(found) { text.add("\n" + report.needed_date(plan, found)) }
+  if verdict is some(found) { text.add("\n" + needed_date.report(plan, found)) }
   is_short = verdict is some(found) and not found.is_safe()
   print(text, if is_short { Failure.falls_short.exit_code } else { 0 })
 }

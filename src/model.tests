@@ -6,7 +6,7 @@ import ./collars {
 }
 import ./plan_file
 import ./release
-import ./report
+import ./report/forecast
 
 // The first and last days of each run of a schedule, or of the fetch season.
 fn runs(collar: Collar, span: Span) -> List<(Int, Int)> {
@@ -194,7 +194,7 @@ fn program(collar: Collar, style: u32 = 0, fetch: Span = :always) -> Answer {
   plan = plan_file.parse(plan_lines(collar, style, fetch).join("\n"))
   match release.latest_safe(plan) {
     :found(latest) =>
-      :forecast(report.forecast(plan, latest).lines().map(line => line.words().list().join(" ")))
+      :forecast(forecast.report(plan, latest).lines().map(line => line.words().list().join(" ")))
     :out_of_season(battery_alone) => :cant_fetch(battery_alone)
     :never_safe => :no_safe_date
   }

@@ -6,7 +6,7 @@ import ./model { can_fetch, down, fate, in_the_cold, long_lived, positions_by_da
 import ./need
 import ./plan_file
 import ./release
-import ./report
+import ./report/needed_date
 
 // No collar here lasts to this day, even with a battery that takes it to the last needed one.
 const horizon = 1090
@@ -161,7 +161,7 @@ fn model(collar: Collar, lines: [Text], day: Int, fetch: Span = :always) -> List
 fn program(lines: [Text]) -> List<Text> {
   plan = plan_file.parse(lines.join("\n"))
   verdict = need.check(plan) else panic("these plans have a needed date")
-  report.needed_date(plan, verdict).lines().map(line => Text(line))
+  needed_date.report(plan, verdict).lines().map(line => Text(line))
 }
 
 // The needed date is up to 20 days before the latest safe one, or up to 200 after it. Generated

@@ -1,11 +1,12 @@
-import ./helpers { date, hour, idle_collar, period, repeating, yearly }
-import ./release { latest_safe }
-import ./season { Season }
+import ../helpers { date, hour, idle_collar, period, repeating, yearly }
+import ../release { latest_safe }
+import ../season { Season }
+import ../units { one_mah }
 
 // What's printed from the release date on.
 fn ending(plan: Plan) -> Text {
   :found(latest) = latest_safe(plan) else panic("these plans have a safe date")
-  Text(forecast(plan, latest).cut_text("Latest safe release date: ").1 else "")
+  Text(report(plan, latest).cut_text("Latest safe release date: ").1 else "")
 }
 
 fn with_study(first: Str, last: Str) -> Plan {
@@ -111,24 +112,16 @@ test "a date that moved from the end of the calendar isn't said to be its end" {
   ]
 }
 
-test "a schedule's name can't control the terminal" {
+test "a schedule's name in a forecast can't control the terminal" {
   var plan = with_study("2027-03-11", "2027-03-11")
   plan.schedules[0].name = "a\u{1b}[2J"
   :found(latest) = latest_safe(plan) else panic("its first day is safe")
-  expect not forecast(plan, latest).contains("\u{1b}")
-  verdict = Verdict { date: latest.date, spare: 0, remedies: [] }
-  expect not needed_notes(plan, verdict)[0].contains("\u{1b}")
-  expect not subject_text(plan, :schedule(0)).contains("\u{1b}")
+  expect not report(plan, latest).contains("\u{1b}")
 }
 
 test "the end of the calendar gets a note" {
   expect ending(idle_collar("9999-12-01"))
     == "9999-12-31\nNote: the calendar ends here, so the battery may last longer\n"
-}
-
-test "a charge is rounded down or up to 0.1 mAh" {
-  expect (mah_down(one_mah - 1), mah_down(one_mah)) == ("0.9", "1.0")
-  expect (mah_up(one_mah), mah_up(one_mah + 1)) == ("1.0", "1.1")
 }
 
 test "no figure in a forecast is rounded in the battery's favor" {
@@ -141,21 +134,8 @@ test "no figure in a forecast is rounded in the battery's favor" {
   }
 
   :found(latest) = latest_safe(plan) else panic("its first day is safe")
-  lines = forecast(plan, latest).lines()
+  lines = report(plan, latest).lines()
   expect lines[0] == "Battery: 9.9 mAh on 2027-03-01, with a reserve of 2.0 mAh"
   expect lines[4].words().list() == ["2027-03", "-", "0", "0", "5.1", "4.9", "2.9"]
   expect lines[9] == "Dropping off: uses 1.1 mAh, and leaves 3.9 mAh"
-}
-
-test "what's spare on the needed date is rounded down, and a shortfall up" {
-  line = each(
-    (0, "safe with 0.0 mAh to spare"),
-    (one_mah - 1, "safe with 0.9 mAh to spare"),
-    (-1, "short by 0.1 mAh"),
-    (-one_mah, "short by 1.0 mAh"),
-  )
-
-  verdict = Verdict { date: date("2027-03-01"), spare: line.0, remedies: [] }
-  expect needed_date(idle_collar("2027-03-01"), verdict).lines()[0]
-    == "Needed date: 2027-03-01, {line.1}"
 }
