@@ -2,7 +2,7 @@
 import time { Date }
 import ./plan { BatchSize, Plan }
 import ./schedule { Interval, Schedule, instants_asked_for }
-import ./units { Charge, hundred_percent, one_mah, one_second, percent_of }
+import ./units { Charge, hundred_percent, one_second, percent_of, tenth_mah }
 
 // What one row of the advice changes.
 pub type Subject = battery | transmit | schedule(at: Size) | all_schedules
@@ -15,7 +15,6 @@ pub type Change =
 
 pub type Factor = Int where 2 <= it <= max_factor
 
-const battery_step = one_mah / 10
 const max_batch_size = 50
 const max_factor = 12
 const minute = 60
@@ -217,15 +216,15 @@ pub fn Subject.choices(self, plan: Plan, needed: i128) -> List<Change> {
   changes
 }
 
-// The smallest battery, in whole steps, that has `needed` over its reserve.
+// The smallest battery, in whole steps of 0.1 mAh, that has `needed` over its reserve.
 fn smallest_battery(plan: Plan, needed: i128) -> Charge? {
   require needed > 0
   claim if result is some(capacity) {
-    capacity % battery_step == 0 and is_large_enough(plan, capacity, needed)
+    capacity % tenth_mah == 0 and is_large_enough(plan, capacity, needed)
   }
 
   claim every capacity: Charge {
-    if capacity % battery_step == 0 and is_large_enough(plan, capacity, needed) {
+    if capacity % tenth_mah == 0 and is_large_enough(plan, capacity, needed) {
       result is some(smallest) and smallest <= capacity
     }
   }
@@ -238,7 +237,7 @@ fn smallest_battery(plan: Plan, needed: i128) -> Charge? {
     some(_) => return none
   }
 
-  Charge.of(divide_up(least, battery_step) * battery_step)
+  Charge.of(divide_up(least, tenth_mah) * tenth_mah)
 }
 
 fn divide_up(amount: i128, divisor: i128) -> i128 { -(-amount).floor_div(divisor) }

@@ -15,6 +15,10 @@ pub const one_second = 1000
 pub const one_day = 24 * 3600 * one_second
 pub const one_mah = 1_000_000 * 3600 * one_second
 
+// Charge is printed in these steps. Batteries are offered in the same ones, so that an offer is
+// printed exactly, and gives the date shown when it's written into the plan.
+pub const tenth_mah = one_mah / 10
+
 pub table Dimension | finest: Str | most: Int {
   current           | "1 nA"      | Int.max_value()
   time              | "1 ms"      | Int.max_value()

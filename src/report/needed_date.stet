@@ -20,7 +20,7 @@ fn subject_text(plan: Plan, subject: Subject) -> Text {
 
 fn change_text(change: Change) -> Text {
   match change {
-    :capacity(capacity) => "{mah_up(capacity)} mAh"
+    :capacity(capacity) => "{mah_up(capacity)} mAh"  // This is exact: see `tenth_mah`.
     :batch_size(size) => "after {size} positions"
     :interval(_, seconds) if seconds % 3600 == 0 => "every {seconds / 3600} h"
     :interval(_, seconds) => "every {seconds / 60} min"

@@ -2,14 +2,12 @@
 import decimal
 import printf
 import ../schedule { Schedule }
-import ../units { one_mah }
-
-const shown_step = one_mah / 10
+import ../units { tenth_mah }
 
 // Charge that's left is rounded down, and charge that's used is rounded up, so that no figure looks
 // better than it is.
-pub fn mah_down(charge: i128) -> Text { decimal.text(charge.floor_div(shown_step), 1) }
-pub fn mah_up(charge: i128) -> Text { decimal.text(-(-charge).floor_div(shown_step), 1) }
+pub fn mah_down(charge: i128) -> Text { decimal.text(charge.floor_div(tenth_mah), 1) }
+pub fn mah_up(charge: i128) -> Text { decimal.text(-(-charge).floor_div(tenth_mah), 1) }
 
 // What those two have to print, in tenths of a milliampere-hour, each of which is 0.36 C.
 pub spec fn tenths_at_most(charge: Int) -> Int { charge.floor_div(360_000_000_000) }
