@@ -71,8 +71,8 @@ pub spec fn reserve_with(plan: Plan, capacity: Int) -> Int {
   if plan.reserve_share is some(share) { (capacity * share).ceil_div(10_000) } else { plan.reserve }
 }
 
-pub spec fn is_large_enough(plan: Plan, capacity: Int, needed: Int) -> Bool {
-  capacity - reserve_with(plan, capacity) >= needed
+pub spec fn is_large_enough(plan: Plan, capacity: Int, total_use: Int) -> Bool {
+  capacity - reserve_with(plan, capacity) >= total_use
 }
 
 pub fn subjects(plan: Plan) -> List<Subject> {
@@ -171,9 +171,10 @@ pub fn Change.keeps_positions_on(self, plan: Plan, date: Date) -> Bool {
   }
 }
 
-// `needed` is all that the plan as written uses through the needed date, with the drop-off. A
-// battery has too many choices to try, so the first that will do is worked out from that.
-pub fn Subject.choices(self, plan: Plan, needed: i128) -> List<Change> {
+// `total_use` is the charge that the plan as written uses through the needed date, with the
+// drop-off. A battery has too many choices to try, so the first that will do is worked out from
+// that.
+pub fn Subject.choices(self, plan: Plan, total_use: i128) -> List<Change> {
   claim every change in result { @allows(plan, change) }
   claim every at, change in result {
     every earlier in result[..at] { earlier.amount() < change.amount() }
@@ -184,10 +185,10 @@ pub fn Subject.choices(self, plan: Plan, needed: i128) -> List<Change> {
   claim every change: Change {
     if @allows(plan, change) {
       if change is :capacity(capacity) {
-        if is_large_enough(plan, capacity, needed) {
+        if is_large_enough(plan, capacity, total_use) {
           result.size == 1
             and result[0].amount() <= capacity
-            and is_large_enough(plan, result[0].amount(), needed)
+            and is_large_enough(plan, result[0].amount(), total_use)
         }
       } else {
         result.has(change)
@@ -197,7 +198,7 @@ pub fn Subject.choices(self, plan: Plan, needed: i128) -> List<Change> {
 
   var changes = List<Change>()
   match self {
-    :battery => if smallest_battery(plan, needed) is some(capacity) {
+    :battery => if smallest_battery(plan, total_use) is some(capacity) {
       changes.push(:capacity(capacity))
     }
     :transmit => for size in 1..max_batch_size + 1 {
@@ -216,20 +217,20 @@ pub fn Subject.choices(self, plan: Plan, needed: i128) -> List<Change> {
   changes
 }
 
-// The smallest battery, in whole steps of 0.1 mAh, that has `needed` over its reserve.
-fn smallest_battery(plan: Plan, needed: i128) -> Charge? {
-  require needed > 0
+// The smallest battery, in whole steps of 0.1 mAh, that has `total_use` over its reserve.
+fn smallest_battery(plan: Plan, total_use: i128) -> Charge? {
+  require total_use > 0
   claim if result is some(capacity) {
-    capacity % tenth_mah == 0 and is_large_enough(plan, capacity, needed)
+    capacity % tenth_mah == 0 and is_large_enough(plan, capacity, total_use)
   }
 
   claim every capacity: Charge {
-    if capacity % tenth_mah == 0 and is_large_enough(plan, capacity, needed) {
+    if capacity % tenth_mah == 0 and is_large_enough(plan, capacity, total_use) {
       result is some(smallest) and smallest <= capacity
     }
   }
 
-  usable = i128(try Charge.of(needed))
+  usable = i128(try Charge.of(total_use))
   least = match plan.reserve_share {
     none => usable + plan.reserve
     some(share) if share < hundred_percent =>

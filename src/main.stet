@@ -61,13 +61,11 @@ fn main() -> u8 {
   // A forecast is only made of the plan that was read, with its latest safe release.
   claim before forecast.report(shown, chosen) {
     (any plan_file.parse(_) returned plan { plan == shown })
-      and any release.latest_safe(plan) returned outcome {
-        plan == shown and outcome == :found(chosen)
-      }
+      and any release.choose(plan) returned outcome { plan == shown and outcome == :found(chosen) }
   }
 
   // A needed date gets its verdict whenever the battery alone allows some date.
-  claim after release.latest_safe(plan) returned :found(_) | :out_of_season(_) {
+  claim after release.choose(plan) returned :found(_) | :out_of_season(_) {
     any need.check(checked) returned _ { checked == plan }
   }
 
@@ -107,7 +105,7 @@ fn main() -> u8 {
   // A plan that's accepted gets a forecast unless it has no release date, and only that exits
   // with 1. It always does, unless it has a verdict to print and that's lost.
   claim after plan_file.parse(_) returned plan {
-    any release.latest_safe(asked) returned outcome {
+    any release.choose(asked) returned outcome {
       asked == plan and match outcome {
         :found(_) => result != 1
         :out_of_season(_) => result == 1 or (result == 3 and plan.need is not none)
@@ -116,14 +114,14 @@ fn main() -> u8 {
     }
   }
 
-  claim after release.latest_safe(_) returned :found(_) { forecast.report called }
+  claim after release.choose(_) returned :found(_) { forecast.report called }
   claim if result == 1 { forecast.report never called }
   claim if result == 1 {
-    any release.latest_safe(_) returned outcome { outcome is not :found(_) }
+    any release.choose(_) returned outcome { outcome is not :found(_) }
   }
 
   // If the fetch season leaves no date, the message ends with the one that the battery would allow.
-  claim after release.latest_safe(_) returned :out_of_season(battery_alone) {
+  claim after release.choose(_) returned :out_of_season(battery_alone) {
     any stop(_, message) returned _ { message.ends_with(" {battery_alone}") }
   }
 
@@ -149,7 +147,7 @@ fn main() -> u8 {
     return stop(:bad_plan, place + invalid.message)
   }
 
-  latest = match release.latest_safe(plan) {
+  latest = match release.choose(plan) {
     :found(chosen) => chosen
     :out_of_season(battery_alone) => {
       reason =

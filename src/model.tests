@@ -192,7 +192,7 @@ fn model(collar: Collar, fetch: Span = :always) -> Answer {
 
 fn program(collar: Collar, style: u32 = 0, fetch: Span = :always) -> Answer {
   plan = plan_file.parse(plan_lines(collar, style, fetch).join("\n"))
-  match release.latest_safe(plan) {
+  match release.choose(plan) {
     :found(latest) =>
       :forecast(forecast.report(plan, latest).lines().map(line => line.words().list().join(" ")))
     :out_of_season(battery_alone) => :cant_fetch(battery_alone)

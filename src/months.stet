@@ -4,7 +4,7 @@ part proofs/months
 import time { Date, YearMonth }
 import ./plan { Plan }
 import ./projection { Day, calendar_end, left_after }
-import ./release { Release, latest_safe }
+import ./release { Release, choose }
 import ./units { Charge }
 
 // `left` is the charge at the end of the month's last projected day.
@@ -84,7 +84,7 @@ spec fn Month.shows_the_battery(self, plan: Plan, last_day: Int) -> Bool {
 
 // What a reader takes from the table, which runs from the collar's first month to its release.
 pub proof fn the_rows_follow_the_battery(plan: Plan, release: Release, rows: [Month]) {
-  require latest_safe(plan) == :found(release)
+  require choose(plan) == :found(release)
   require by_month(release.days) == rows
 
   spec first_month = month_number(plan.start.year_month())

@@ -64,15 +64,15 @@ fn remedies(plan: Plan, date: Date, spare: i128) -> List<Remedy> {
   claim result.map(remedy => remedy.subject) == subjects(plan)
   claim every remedy in result { remedy.is_right(plan, date) }
 
-  needed = plan.capacity - plan.reserve - spare
+  total_use = plan.capacity - plan.reserve - spare
   prove every capacity: Charge {
-    reaches(plan, :capacity(capacity), date) == is_large_enough(plan, capacity, needed)
+    reaches(plan, :capacity(capacity), date) == is_large_enough(plan, capacity, total_use)
   } by {
     a_battery_only_adds_charge(plan, capacity, date)
   }
 
   rows = subjects(plan)
-  choices = rows.map(subject => subject.choices(plan, needed))
+  choices = rows.map(subject => subject.choices(plan, total_use))
   offers = first_safe(plan, choices, date)
   prove every at, subject in rows {
     Remedy { subject, offer: offers[at] }.is_right(plan, date)

@@ -220,8 +220,7 @@ fn check_written_in(collar: Collar, lines: [Text]) {
     (subject, choice) = change.trim().cut_text(": ")
     edited = written_in(lines, subject, choice else "", collar.intervals())
     expect program(edited)[0].contains(", safe with ")
-    :found(latest) =
-      release.latest_safe(plan_file.parse(edited.join("\n"))) else panic("a date is safe")
+    :found(latest) = release.choose(plan_file.parse(edited.join("\n"))) else panic("a date is safe")
     expect "{latest.date}" == shown
   }
 }

@@ -22,11 +22,12 @@ pub spec fn left_if_released(plan: Plan, day: Int) -> Int {
   left_after(plan, day) - cost_in_month(plan, Date.from_day_number(day).month, plan.release)
 }
 
+// Whether a day is safe depends on the battery alone. `can_release` adds the fetch season.
 pub spec fn is_safe(plan: Plan, day: Int) -> Bool {
   is_in_service(plan, day) and left_if_released(plan, day) >= plan.reserve
 }
 
-pub spec fn is_latest_safe(plan: Plan, date: Date) -> Bool {
+pub spec fn is_battery_alone_date(plan: Plan, date: Date) -> Bool {
   is_safe(plan, date.day_number())
     and every later in date.day_number() + 1..=calendar_end { not is_safe(plan, later) }
 }
@@ -49,7 +50,7 @@ pub proof fn battery_never_recovers(plan: Plan, day: Int, later: Int) {
 }
 
 // Finds the latest day that's safe, and on which the collar can be fetched.
-pub fn latest_safe(plan: Plan) -> Outcome {
+pub fn choose(plan: Plan) -> Outcome {
   spec first = plan.start.day_number()
   claim if result is :found(release) {
     last = first + release.days.size - 1
@@ -64,11 +65,12 @@ pub fn latest_safe(plan: Plan) -> Outcome {
   }
 
   claim if result is :found(release) {
-    is_release_date(plan, release.date) and is_latest_safe(plan, release.battery_alone)
+    is_release_date(plan, release.date) and is_battery_alone_date(plan, release.battery_alone)
   }
 
   claim if result is :out_of_season(date) {
-    is_latest_safe(plan, date) and every day in first..=calendar_end { not can_release(plan, day) }
+    is_battery_alone_date(plan, date)
+      and every day in first..=calendar_end { not can_release(plan, day) }
   }
 
   claim if result is :never_safe {
@@ -86,7 +88,7 @@ pub fn latest_safe(plan: Plan) -> Outcome {
     // No day that's been passed over would do, and `passed_over` is the latest that was safe.
     invariant every later in first + days.size..=calendar_end { not can_release(plan, later) }
     invariant match passed_over {
-      some(date) => is_latest_safe(plan, date)
+      some(date) => is_battery_alone_date(plan, date)
       none => every later in first + days.size..=calendar_end { not is_safe(plan, later) }
     }
 
@@ -110,8 +112,8 @@ pub fn latest_safe(plan: Plan) -> Outcome {
 // A `fetch` line never makes the release date later, and leaves it alone if it's in the season. The
 // date that the battery alone is said to allow is the one that the plan gets without that line.
 pub proof fn a_fetch_season_never_delays(plan: Plan, outcome: Outcome, without: Outcome) {
-  require latest_safe(plan) == outcome
-  require latest_safe(Plan { ..plan, fetch: :always }) == without
+  require choose(plan) == outcome
+  require choose(Plan { ..plan, fetch: :always }) == without
   claim match outcome {
     :found(release) => without is :found(usual)
       and release.battery_alone == usual.date

@@ -3,7 +3,7 @@ import ./season { Season }
 
 // The release date, and the charge that it leaves.
 fn outcome(plan: Plan) -> (Date, Int)? {
-  :found(release) = latest_safe(plan) else return none
+  :found(release) = choose(plan) else return none
   (release.date, Int(release.left))
 }
 
@@ -42,7 +42,7 @@ test "there may be no safe date" {
 
 // The release date with this fetch season, and the date that the battery alone would allow.
 fn dates(plan: Plan, fetch: Season) -> (Text, Text) {
-  match latest_safe(Plan { ..plan, fetch }) {
+  match choose(Plan { ..plan, fetch }) {
     :found(release) => ("{release.date}", "{release.battery_alone}")
     :out_of_season(battery_alone) => ("none", "{battery_alone}")
     :never_safe => ("none", "none")

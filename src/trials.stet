@@ -21,20 +21,20 @@ pub spec fn Offer.is_kept(self, plan: Plan, need: Date) -> Bool {
     and is_release_date(changed, @latest)
 }
 
-// `plan` has the change written in, and `latest` is its latest safe date in the fetch season so
-// far.
-type Trial { change: Change, plan: Plan, gauge: Gauge, latest: Date? = none }
+// `changed` is the plan with the change written in, and `latest` is its latest safe date in the
+// fetch season so far. In this module, `plan` is always the plan as it was written.
+type Trial { change: Change, changed: Plan, gauge: Gauge, latest: Date? = none }
 
 // Whether it has run to the end of that day, or stopped before then with no safe date to come.
 spec fn Trial.has_run_through(self, plan: Plan, day: Int) -> Bool {
   passed_from = if @latest is some(date) { date.day_number() + 1 } else { plan.start.day_number() }
   passed_to = if @is_spent() { calendar_end } else { day }
-  @change.applied_to(plan) == some(@plan)
-    and @plan.start == plan.start
-    and @plan.fetch == plan.fetch
-    and (@is_spent() or @gauge.is_projected(@plan, day))
-    and (@latest is none or (passed_from <= day + 1 and can_release(@plan, passed_from - 1)))
-    and every later in passed_from..=passed_to { not can_release(@plan, later) }
+  @change.applied_to(plan) == some(@changed)
+    and @changed.start == plan.start
+    and @changed.fetch == plan.fetch
+    and (@is_spent() or @gauge.is_projected(@changed, day))
+    and (@latest is none or (passed_from <= day + 1 and can_release(@changed, passed_from - 1)))
+    and every later in passed_from..=passed_to { not can_release(@changed, later) }
 }
 
 // Returns none if a plan couldn't hold the change.
@@ -54,11 +54,11 @@ fn Trial.of(plan: Plan, change: Change) -> Trial? {
     }
   }
 
-  Trial { change, plan: changed, gauge: Gauge(changed) }
+  Trial { change, changed, gauge: Gauge(changed) }
 }
 
 // No later date can be safe, so the trial is over.
-fn Trial.is_spent(self) -> Bool { @gauge.left < @plan.reserve }
+fn Trial.is_spent(self) -> Bool { @gauge.left < @changed.reserve }
 
 // `as_planned` is the day's positions with no change to the plan.
 fn Trial.run_day(edit self, plan: Plan, date: Date, as_planned: DailyCount, edit counter: Counter) {
@@ -71,16 +71,16 @@ fn Trial.run_day(edit self, plan: Plan, date: Date, as_planned: DailyCount, edit
   positions = if @change.keeps_positions_on(plan, date) {
     as_planned
   } else {
-    counter.positions_on(@plan.schedules, @plan.start, date)
+    counter.positions_on(@changed.schedules, @changed.start, date)
   }
 
-  _ = @gauge.run_day(@plan, date, positions)
-  if spare_after(@plan, @gauge, date) >= 0 and plan.fetch.has(date) { @latest = date }
+  _ = @gauge.run_day(@changed, date, positions)
+  if spare_after(@changed, @gauge, date) >= 0 and plan.fetch.has(date) { @latest = date }
   prove if @is_spent() {
-    every later in day..=calendar_end { not is_safe(@plan, later) }
+    every later in day..=calendar_end { not is_safe(@changed, later) }
   } by {
-    prove every later in day..=calendar_end { not is_safe(@plan, later) } by {
-      battery_never_recovers(@plan, day, later)
+    prove every later in day..=calendar_end { not is_safe(@changed, later) } by {
+      battery_never_recovers(@changed, day, later)
     }
   }
 }

@@ -4,8 +4,8 @@ part of need
 proof fn a_battery_only_adds_charge(plan: Plan, capacity: Charge, date: Date) {
   require plan.start <= date
 
-  spec needed = plan.capacity - left_if_released(plan, date.day_number())
-  claim reaches(plan, :capacity(capacity), date) == is_large_enough(plan, capacity, needed)
+  spec total_use = plan.capacity - left_if_released(plan, date.day_number())
+  claim reaches(plan, :capacity(capacity), date) == is_large_enough(plan, capacity, total_use)
 
   if Change.capacity(capacity).applied_to(plan) is some(changed) {
     the_use_is_the_same(plan, changed, date.day_number())

@@ -1,11 +1,11 @@
 import ../helpers { date, hour, idle_collar, period, repeating, yearly }
-import ../release { latest_safe }
+import ../release { choose }
 import ../season { Season }
 import ../units { one_mah }
 
 // What's printed from the release date on.
 fn ending(plan: Plan) -> Text {
-  :found(latest) = latest_safe(plan) else panic("these plans have a safe date")
+  :found(latest) = choose(plan) else panic("these plans have a safe date")
   Text(report(plan, latest).cut_text("Latest safe release date: ").1 else "")
 }
 
@@ -115,7 +115,7 @@ test "a date that moved from the end of the calendar isn't said to be its end" {
 test "a schedule's name in a forecast can't control the terminal" {
   var plan = with_study("2027-03-11", "2027-03-11")
   plan.schedules[0].name = "a\u{1b}[2J"
-  :found(latest) = latest_safe(plan) else panic("its first day is safe")
+  :found(latest) = choose(plan) else panic("its first day is safe")
   expect not report(plan, latest).contains("\u{1b}")
 }
 
@@ -133,7 +133,7 @@ test "no figure in a forecast is rounded in the battery's favor" {
     release: one_mah + 1,
   }
 
-  :found(latest) = latest_safe(plan) else panic("its first day is safe")
+  :found(latest) = choose(plan) else panic("its first day is safe")
   lines = report(plan, latest).lines()
   expect lines[0] == "Battery: 9.9 mAh on 2027-03-01, with a reserve of 2.0 mAh"
   expect lines[4].words().list() == ["2027-03", "-", "0", "0", "5.1", "4.9", "2.9"]
