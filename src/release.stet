@@ -49,6 +49,19 @@ pub proof fn battery_never_recovers(plan: Plan, day: Int, later: Int) {
   if day < later { battery_never_recovers(plan, day, later - 1) }
 }
 
+// This is why a search for a safe day may stop as soon as the charge is below the reserve. That can
+// be so from the outset, so `day` may be the one before the collar's first.
+pub proof fn no_day_is_safe_once_spent(plan: Plan, day: Int) {
+  require plan.start.day_number() - 1 <= day
+  claim if left_after(plan, day) < plan.reserve {
+    every later in day..=calendar_end { not is_safe(plan, later) }
+  }
+
+  prove every later in day..=calendar_end { left_after(plan, later) <= left_after(plan, day) } by {
+    battery_never_recovers(plan, day, later)
+  }
+}
+
 // Finds the latest day that's safe, and on which the collar can be fetched.
 pub fn choose(plan: Plan) -> Outcome {
   spec first = plan.start.day_number()
@@ -80,10 +93,7 @@ pub fn choose(plan: Plan) -> Outcome {
   // Dropping off costs more in the cold, so a safe day can follow an unsafe one. That's why this
   // works back from the end, and doesn't stop at the first day that's unsafe.
   var days = project(plan), passed_over: Date? = none
-  prove every later in first + days.size..=calendar_end { not is_safe(plan, later) } by {
-    battery_never_recovers(plan, first + days.size, later)
-  }
-
+  proof no_day_is_safe_once_spent(plan, first + days.size)
   while days.last() is some(day) {
     // No day that's been passed over would do, and `passed_over` is the latest that was safe.
     invariant every later in first + days.size..=calendar_end { not can_release(plan, later) }

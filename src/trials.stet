@@ -4,7 +4,7 @@ import time { Date }
 import ./change { Change }
 import ./plan { Plan }
 import ./projection { Gauge, calendar_end, is_in_service }
-import ./release { battery_never_recovers, can_release, is_release_date, is_safe, spare_after }
+import ./release { can_release, is_release_date, is_safe, no_day_is_safe_once_spent, spare_after }
 import ./schedule { Counter, DailyCount, instants_asked_for }
 
 // `latest` is the changed plan's latest safe release date, which is in the fetch season.
@@ -45,15 +45,7 @@ fn Trial.of(plan: Plan, change: Change) -> Trial? {
   }
 
   changed = try change.applied_to(plan)
-  spec first = plan.start.day_number()
-  prove if changed.capacity < changed.reserve {
-    every later in first..=calendar_end { not is_safe(changed, later) }
-  } by {
-    prove every later in first..=calendar_end { not is_safe(changed, later) } by {
-      battery_never_recovers(changed, first - 1, later)
-    }
-  }
-
+  proof no_day_is_safe_once_spent(changed, plan.start.day_number() - 1)
   Trial { change, changed, gauge: Gauge(changed) }
 }
 
@@ -76,13 +68,7 @@ fn Trial.run_day(edit self, plan: Plan, date: Date, as_planned: DailyCount, edit
 
   _ = @gauge.run_day(@changed, date, positions)
   if spare_after(@changed, @gauge, date) >= 0 and plan.fetch.has(date) { @latest = date }
-  prove if @is_spent() {
-    every later in day..=calendar_end { not is_safe(@changed, later) }
-  } by {
-    prove every later in day..=calendar_end { not is_safe(@changed, later) } by {
-      battery_never_recovers(@changed, day, later)
-    }
-  }
+  proof no_day_is_safe_once_spent(@changed, day)
 }
 
 fn Trial.offer(self) -> Offer? { Offer { change: @change, latest: try @latest } }
