@@ -1,7 +1,9 @@
 import cli
 import io
 import system
+import time { Date }
 import ./need
+import ./plan { Plan }
 import ./plan_file
 import ./release
 import ./report/forecast
@@ -31,34 +33,63 @@ data Options {
 
 Options is cli.Cli { plan as "PLAN" }
 
-table Failure  | exit_code: u8 {
-  no_safe_date | 1
-  bad_plan     | 2
-  lost_output  | 3
-  falls_short  | 4
+table Exit        | code: u8 {
+  success         | 0  // There's a forecast, and any needed date is safe.
+  no_release_date | 1  // No date is safe, or none in the fetch season is.
+  bad_plan        | 2  // The plan is wrong, or can't be read.
+  lost_output     | 3  // There was something to print, and it couldn't be written.
+  falls_short     | 4  // There's a forecast, but the needed date is short.
 }
 
-// Prints the message on standard error, with any control characters escaped.
-fn stop(failure: Failure, message: Str) -> u8 {
-  io.report(failure.exit_code, "collar: {system.unquoted_line(message)}")
-}
-
-// Returns `exit_code`, unless the output is lost.
-fn print(text: Str, exit_code: u8) -> u8 {
-  io.with_stdout(add => add(text)) catch e {
-    return stop(:lost_output, "the output is incomplete: {e.text()}")
+// These three say what's printed, and with which exit code, for each outcome of choosing a release.
+// With a release date, it's the whole forecast and then any verdict, unless the output is lost.
+spec fn ends_with_a_forecast(plan: Plan, code: u8) -> Bool {
+  any forecast.report(_, _) returned text {
+    code == 3
+      or if plan.need is none {
+        code == 0 and io.printed() == some(text.bytes) and needed_date.report never called
+      } else {
+        any needed_date.report(_, verdict) returned ending {
+          code == (if verdict.spare >= 0 { 0 } else { 4 })
+            and io.printed() == some(text.bytes + "\n".bytes + ending.bytes)
+        }
+      }
   }
+}
 
-  exit_code
+// If the fetch season leaves no date, the message ends with the one that the battery would allow.
+// Any verdict is printed by itself, unless the output is lost.
+spec fn ends_out_of_season(plan: Plan, battery_alone: Date, code: u8) -> Bool {
+  forecast.report never called
+    and (any complain(message) returned _ { message.ends_with(" {battery_alone}") })
+    and if plan.need is none {
+      ends_with_no_report(code)
+    } else {
+      any needed_date.report(_, _) returned text {
+        code == 3 or (code == 1 and io.printed() == some(text.bytes))
+      }
+    }
+}
+
+// With no safe date at all, nothing is printed, even if there's a needed date.
+spec fn ends_with_no_report(code: u8) -> Bool {
+  code == 1
+    and io.printed() == some([])
+    and forecast.report never called
+    and needed_date.report never called
 }
 
 fn main() -> u8 {
-  // The plan is made of the whole input.
+  // The plan is made of the whole input, and a release is chosen for any plan that's accepted.
   claim before plan_file.parse(text) {
     any io.Reader.read_all(_, _) returned contents { text == contents.utf8_lossy() }
   }
 
-  // A forecast is only made of the plan that was read, with its latest safe release.
+  claim after plan_file.parse(_) returned plan {
+    any release.choose(asked) returned _ { asked == plan }
+  }
+
+  // A forecast is only made of the plan that was read, with the release that was chosen.
   claim before forecast.report(shown, chosen) {
     (any plan_file.parse(_) returned plan { plan == shown })
       and any release.choose(plan) returned outcome { plan == shown and outcome == :found(chosen) }
@@ -69,103 +100,97 @@ fn main() -> u8 {
     any need.check(checked) returned _ { checked == plan }
   }
 
-  claim after need.check(checked) returned some(found) {
-    any needed_date.report(plan, shown) returned _ { plan == checked and shown == found }
+  claim after need.check(checked) returned some(verdict) {
+    any needed_date.report(plan, shown) returned _ { plan == checked and shown == verdict }
   }
 
-  // Once there's a forecast, an exit code of 0 or 4 means that it was printed whole, then any
-  // verdict, and nothing else.
-  claim every forecast.report(plan, _) returned text {
-    if result == 0 and plan.need is none { io.printed() == some(text.bytes) }
+  // A plan that's refused exits with 2 and prints nothing. The message names the line at fault.
+  claim if plan_file.parse failed _ {
+    result == 2 and io.printed() == some([]) and forecast.report never called
   }
 
-  claim every forecast.report(_, _) returned text {
-    every needed_date.report(_, _) returned ending {
-      if result == 0 or result == 4 { io.printed() == some(text.bytes + "\n".bytes + ending.bytes) }
-    }
-  }
-
-  // With an exit code of 1, any verdict was printed whole, and nothing else was.
-  claim every needed_date.report(_, _) returned text {
-    if result == 1 { io.printed() == some(text.bytes) }
-  }
-
-  claim if result == 1 and needed_date.report never called { io.printed() == some([]) }
-
-  // Unless the output is lost, a forecast's needed date exits with 0 if it's safe, and otherwise
-  // with 4.
-  claim every need.check(_) returned found {
-    if found is some(verdict) and forecast.report called {
-      result == 3 or result == if verdict.spare >= 0 { 0 } else { 4 }
-    }
-  }
-
-  claim if result == 4 { forecast.report called and need.check returned some(_) }
-
-  // A plan that's accepted gets a forecast unless it has no release date, and only that exits
-  // with 1. It always does, unless it has a verdict to print and that's lost.
-  claim after plan_file.parse(_) returned plan {
-    any release.choose(asked) returned outcome {
-      asked == plan and match outcome {
-        :found(_) => result != 1
-        :out_of_season(_) => result == 1 or (result == 3 and plan.need is not none)
-        :never_safe => result == 1 and needed_date.report never called
-      }
-    }
-  }
-
-  claim after release.choose(_) returned :found(_) { forecast.report called }
-  claim if result == 1 { forecast.report never called }
-  claim if result == 1 {
-    any release.choose(_) returned outcome { outcome is not :found(_) }
-  }
-
-  // If the fetch season leaves no date, the message ends with the one that the battery would allow.
-  claim after release.choose(_) returned :out_of_season(battery_alone) {
-    any stop(_, message) returned _ { message.ends_with(" {battery_alone}") }
-  }
-
-  // Once the command line is accepted, only a forecast exits with 0.
-  claim if result == 0 { forecast.report called or cli.read<Options> failed _ }
-
-  // A plan that's refused gets no forecast, and the message names the line at fault.
-  claim if plan_file.parse failed _ { result == 2 and forecast.report never called }
   claim after plan_file.parse(_) failed invalid {
-    any stop(_, message) returned _ {
+    any complain(message) returned _ {
       if invalid.line is some(line) { message.starts_with("line {line}: ") }
     }
   }
 
+  // Any other plan ends as its outcome calls for.
+  claim release.choose never called or any release.choose(plan) returned outcome {
+    match outcome {
+      :found(_) => ends_with_a_forecast(plan, result)
+      :out_of_season(battery_alone) => ends_out_of_season(plan, battery_alone, result)
+      :never_safe => ends_with_no_report(result)
+    }
+  }
+
+  // Nothing else exits with 0, 1 or 4, except that --help exits with 0.
+  claim if result is 0 | 1 | 4 {
+    release.choose called or (result == 0 and cli.read<Options> failed _)
+  }
+
+  // No step is repeated, so the claims above are all about the same calls.
+  claim release.choose.calls.size <= 1
+    and need.check.calls.size <= 1
+    and forecast.report.calls.size <= 1
+    and needed_date.report.calls.size <= 1
+
   options = cli.read<Options>("collar") catch e { return cli.report(e) }
   contents = io.reader_or_stdin(options.plan.path()).read_all() catch e {
-    return stop(:bad_plan, "{e}")
+    complain("{e}")
+    return Exit.bad_plan.code
   }
 
   // An older editor may save a comment's å, ä or ö in another encoding, which does no harm.
   plan = plan_file.parse(contents.utf8_lossy()) catch invalid {
     place = if invalid.line is some(line) { "line {line}: " } else { "" }
-    return stop(:bad_plan, place + invalid.message)
+    complain(place + invalid.message)
+    return Exit.bad_plan.code
   }
 
-  latest = match release.choose(plan) {
-    :found(chosen) => chosen
-    :out_of_season(battery_alone) => {
-      reason =
-        "no safe release date is in the fetch season: the battery alone would allow {battery_alone}"
-      prove reason.ends_with(" {battery_alone}")
-      exit_code = stop(:no_safe_date, reason)
-      found = need.check(plan) else return exit_code
-      return print(needed_date.report(plan, found), exit_code)
-    }
-    :never_safe => return stop(
-      :no_safe_date,
-      "no release date is safe: even on {plan.start}, the charge would end below the reserve",
+  answer(plan).code
+}
+
+// Prints the forecast, or says why there's none, and then the verdict on any needed date.
+fn answer(plan: Plan) -> Exit {
+  var text = ""
+  outcome = release.choose(plan)
+  match outcome {
+    :found(chosen) => text = forecast.report(plan, chosen)
+    :out_of_season(battery_alone) => complain(out_of_season_message(battery_alone))
+    :never_safe => complain(
+      "no release date is safe: even on {plan.start}, the charge would end below the reserve"
     )
   }
 
-  var text = forecast.report(plan, latest)
-  verdict = need.check(plan)
-  if verdict is some(found) { text.add("\n" + needed_date.report(plan, found)) }
-  is_short = verdict is some(found) and not found.is_safe()
-  print(text, if is_short { Failure.falls_short.exit_code } else { 0 })
+  var is_short = false
+  if outcome is not :never_safe and need.check(plan) is some(verdict) {
+    if outcome is :found(_) { text.add("\n") }
+    text.add(needed_date.report(plan, verdict))
+    is_short = not verdict.is_safe()
+  }
+
+  print(text) catch e {
+    complain("the output is incomplete: {e.text()}")
+    return :lost_output
+  }
+
+  match outcome {
+    :found(_) => if is_short { :falls_short } else { :success }
+    :out_of_season(_) | :never_safe => :no_release_date
+  }
 }
+
+fn out_of_season_message(battery_alone: Date) -> Text {
+  claim result.ends_with(" {battery_alone}")
+
+  "no safe release date is in the fetch season: the battery alone would allow {battery_alone}"
+}
+
+// With nothing to print, no output can be lost.
+fn print(text: Str) {
+  if not text.is_empty() { io.with_stdout(add => add(text)) }
+}
+
+// Prints the message on standard error, with any control characters escaped.
+fn complain(message: Str) { Log.line("collar: {system.unquoted_line(message)}") }
