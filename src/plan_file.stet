@@ -117,15 +117,16 @@ fn Draft.add_line(edit self, line: Str, number: Int) {
     }
   }
 
-  if hides_a_line(line) {
-    fail Mistake {
-      message: "an unusual line break makes the next line part of this comment: type the break again",
-    }
-  }
-
+  check_comment(line)
   var words = Words(line)
   if words.is_finished() { return }
 
+  @read_setting(edit words, number)
+  words.finish()
+  @check_between_settings()
+}
+
+fn Draft.read_setting(edit self, edit words: Words, line_number: Int) {
   setting = words.accept_as(word => Setting.from_name(word))
     else fail words.expected("a setting ({Setting.all.map(known => known.name).join(", ")})")
   match setting {
@@ -137,14 +138,14 @@ fn Draft.add_line(edit self, line: Str, number: Int) {
     :transmit => set_once(edit @transmit, read_transmit(edit words), "the cost of a transmission")
     :release => set_once(edit @release, words.cost(), "the cost of the release")
     :cold => @read_cold(edit words)
-    :schedule => @schedules.push(read_schedule(edit words, number))
+    :schedule => @schedules.push(read_schedule(edit words, line_number))
     :need => set_once(edit @need, words.date(), "the needed date")
     :fetch => set_once(edit @fetch, read_fetch(edit words), "the fetch season")
   }
+}
 
-  words.finish()
-
-  // These are checked as soon as both sides are known, so that the mistake has a line.
+// This runs after every line, so that two settings that clash are reported at the later one.
+fn Draft.check_between_settings(self) {
   if @reserve is some(reserve) and @capacity is some(capacity) {
     _ = reserve_charge(reserve, capacity)
   }
@@ -161,10 +162,14 @@ fn Draft.add_line(edit self, line: Str, number: Int) {
 // Some editors show these as line breaks, and pasted text may have them.
 const other_line_breaks: List<Text> = ["\r", "\u{b}", "\u{c}", "\u{85}", "\u{2028}", "\u{2029}"]
 
-// Whether the comment goes on past one of those. A schedule or a draw there would go unpaid.
-fn hides_a_line(line: Str) -> Bool {
-  comment = line.cut('#').1 else return false
-  other_line_breaks.any(mark => comment.cut_text(mark).1 is some(rest) and not rest.is_blank())
+// Refuses a comment that goes on past one of those. A schedule or a draw there would go unpaid.
+fn check_comment(line: Str) {
+  comment = line.cut('#').1 else return
+  if other_line_breaks.any(mark => comment.cut_text(mark).1 is some(rest) and not rest.is_blank()) {
+    fail Mistake {
+      message: "an unusual line break makes the next line part of this comment: type the break again",
+    }
+  }
 }
 
 // Whether it's just as a line left it, or is still empty if no line has been read.
