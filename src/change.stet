@@ -2,7 +2,7 @@
 import time { Date }
 import ./plan { BatchSize, Plan }
 import ./schedule { Interval, Schedule, instants_asked_for }
-import ./units { Charge, hundred_percent, one_second, percent_of, tenth_mah }
+import ./units { Charge, hundred_percent, one_second, tenth_mah }
 
 // What one row of the advice changes.
 pub type Subject = battery | transmit | schedule(at: Size) | all_schedules
@@ -66,13 +66,8 @@ pub spec fn Change.amount(self) -> Int {
   }
 }
 
-// The plan's reserve, if it had that battery.
-pub spec fn reserve_with(plan: Plan, capacity: Int) -> Int {
-  if plan.reserve_share is some(share) { (capacity * share).ceil_div(10_000) } else { plan.reserve }
-}
-
 pub spec fn is_large_enough(plan: Plan, capacity: Int, total_use: Int) -> Bool {
-  capacity - reserve_with(plan, capacity) >= total_use
+  capacity - plan.reserve.asked_of(capacity) >= total_use
 }
 
 pub fn subjects(plan: Plan) -> List<Subject> {
@@ -102,8 +97,7 @@ pub fn Change.applied_to(self, plan: Plan) -> Plan? {
   // It changes one thing, and leaves the rest as written.
   claim if result is some(changed) {
     match self {
-      :capacity(capacity) => changed == Plan { ..plan, capacity, reserve: changed.reserve }
-        and changed.reserve == reserve_with(plan, capacity)
+      :capacity(capacity) => changed == Plan { ..plan, capacity }
       :batch_size(batch_size) => changed == Plan { ..plan, batch_size }
       :interval(at, interval) => is_retimed(plan, changed)
         and every other, schedule in changed.schedules {
@@ -117,7 +111,7 @@ pub fn Change.applied_to(self, plan: Plan) -> Plan? {
 
   // It's refused only if the reserve or an interval wouldn't fit.
   claim (result is none) == match self {
-    :capacity(capacity) => reserve_with(plan, capacity) > capacity
+    :capacity(capacity) => plan.reserve.asked_of(capacity) > capacity
     :stretch(factor) => any schedule in plan.schedules {
       schedule.interval * factor * 1000 > Int.max_value()
     }
@@ -125,14 +119,10 @@ pub fn Change.applied_to(self, plan: Plan) -> Plan? {
   }
 
   match self {
-    :capacity(capacity) => {
-      reserve = if plan.reserve_share is some(share) {
-        percent_of(capacity, share)
-      } else {
-        i128(plan.reserve)
-      }
-
-      if reserve > capacity { none } else { Plan { ..plan, capacity, reserve: Int(reserve) } }
+    :capacity(capacity) => if plan.reserve.fits_in(capacity) {
+      Plan { ..plan, capacity }
+    } else {
+      none
     }
     :batch_size(batch_size) => Plan { ..plan, batch_size }
     :interval(at, interval) => {
@@ -231,11 +221,11 @@ fn smallest_battery(plan: Plan, total_use: i128) -> Charge? {
   }
 
   usable = i128(try Charge.of(total_use))
-  least = match plan.reserve_share {
-    none => usable + plan.reserve
-    some(share) if share < hundred_percent =>
+  least = match plan.reserve {
+    :fixed(charge) => usable + charge
+    :share(share) if share < hundred_percent =>
       divide_up(usable * hundred_percent, hundred_percent - share)
-    some(_) => return none
+    :share(_) => return none
   }
 
   Charge.of(divide_up(least, tenth_mah) * tenth_mah)

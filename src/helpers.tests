@@ -22,7 +22,7 @@ pub fn idle_collar(start: Str) -> Plan {
   Plan {
     start: date(start),
     capacity: 1200,
-    reserve: 200,
+    reserve: :fixed(200),
     daily_draw: 0,
     position: 0,
     transmission: 0,

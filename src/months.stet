@@ -79,7 +79,8 @@ pub fn by_month(days: [Day]) -> List<Month> {
 
 // A row has the charge at the end of its month, or of `last_day` if that comes first.
 spec fn Month.shows_the_battery(self, plan: Plan, last_day: Int) -> Bool {
-  @left == left_after(plan, min(@month.last_day().day_number(), last_day)) and @left >= plan.reserve
+  @left == left_after(plan, min(@month.last_day().day_number(), last_day))
+    and @left >= plan.reserve_asked_for()
 }
 
 // What a reader takes from the table, which runs from the collar's first month to its release.

@@ -2,7 +2,7 @@
 part proofs/need
 
 import time { Date }
-import ./change { Change, Subject, is_large_enough, reserve_with, subjects }
+import ./change { Change, Subject, is_large_enough, subjects }
 import ./plan { Plan }
 import ./projection { is_in_service, left_after, positions_through }
 import ./release {
@@ -40,7 +40,8 @@ pub fn check(plan: Plan) -> Verdict? {
   claim (result is none) == (plan.need is none)
   claim if result is some(verdict) {
     plan.need == some(verdict.date)
-      and verdict.spare == left_if_released(plan, verdict.date.day_number()) - plan.reserve
+      and verdict.spare
+        == left_if_released(plan, verdict.date.day_number()) - plan.reserve_asked_for()
       and verdict.is_safe() == is_safe(plan, verdict.date.day_number())
   }
 
@@ -60,11 +61,11 @@ pub fn check(plan: Plan) -> Verdict? {
 
 fn remedies(plan: Plan, date: Date, spare: i128) -> List<Remedy> {
   proved require plan.start <= date
-    and spare == left_if_released(plan, date.day_number()) - plan.reserve
+    and spare == left_if_released(plan, date.day_number()) - plan.reserve_asked_for()
   claim result.map(remedy => remedy.subject) == subjects(plan)
   claim every remedy in result { remedy.is_right(plan, date) }
 
-  total_use = plan.capacity - plan.reserve - spare
+  total_use = plan.capacity - plan.reserve_charge() - spare
   prove every capacity: Charge {
     reaches(plan, :capacity(capacity), date) == is_large_enough(plan, capacity, total_use)
   } by {
@@ -93,19 +94,19 @@ fn remedies(plan: Plan, date: Date, spare: i128) -> List<Remedy> {
 // The harm, put without the rules of the search: no offer reaches a short date by giving up any of
 // the reserve, or by leaving part of the collar's work unpaid.
 pub proof fn an_offer_keeps_the_reserve(plan: Plan, date: Date, offer: Offer, changed: Plan) {
-  // A plan that was read has the reserve that it asks for, and room for it.
-  require plan.reserve == reserve_with(plan, plan.capacity) and plan.reserve <= plan.capacity
+  // A plan that was read has room for its reserve.
+  require plan.reserve_asked_for() <= plan.capacity
   require not is_safe(plan, date.day_number()) and offer.is_kept(plan, date)
   require offer.change.applied_to(plan) == some(changed)
-  claim changed.reserve >= plan.reserve
+  claim changed.reserve_asked_for() >= plan.reserve_asked_for()
   claim if plan.fetch.includes(date) { offer.latest >= date }
-  claim bare_cost_through(changed, date.day_number()) + plan.release + plan.reserve
+  claim bare_cost_through(changed, date.day_number()) + plan.release + plan.reserve_asked_for()
     <= changed.capacity
 
   a_safe_date_is_paid_for(changed, date.day_number())
   if offer.change is :capacity(capacity) {
     a_battery_only_adds_charge(plan, capacity, date)
-    if plan.reserve_share is some(share) and capacity <= plan.capacity {
+    if plan.reserve is :share(share) and capacity <= plan.capacity {
       if share <= 10_000 {
         prove capacity * (10_000 - share) <= plan.capacity * (10_000 - share)
       }

@@ -17,7 +17,7 @@ fn small_battery() -> Plan {
   Plan {
     ..idle_collar("2027-03-01"),
     capacity: 100 * one_mah,
-    reserve: 50 * one_mah,
+    reserve: :fixed(50 * one_mah),
     daily_draw: 10 * one_mah,
     need: date("2027-03-10"),
   }
@@ -31,14 +31,14 @@ test "a safe date gets no advice" {
 test "a reserve that's a percentage grows with the battery, and one that's a charge doesn't" {
   plan = small_battery()
   expect offered(plan, :battery) == (:capacity(150 * one_mah), "2027-03-10")
-  expect offered(Plan { ..plan, reserve_share: 5000 }, :battery)
+  expect offered(Plan { ..plan, reserve: :share(5000) }, :battery)
     == (:capacity(200 * one_mah), "2027-03-10")
 }
 
 test "a battery is rounded up to 0.1 mAh" {
   plan = Plan { ..small_battery(), release: 1 }
   expect offered(plan, :battery) == (:capacity(1501 * one_mah / 10), "2027-03-10")
-  expect offered(Plan { ..plan, reserve_share: 5000 }, :battery)
+  expect offered(Plan { ..plan, reserve: :share(5000) }, :battery)
     == (:capacity(2001 * one_mah / 10), "2027-03-10")
 }
 
@@ -46,7 +46,7 @@ test "no battery is offered that a plan couldn't hold" {
   largest = 25_620_477 * (one_mah / 10)
   plan = Plan {
     ..small_battery(),
-    reserve: 0,
+    reserve: :fixed(0),
     daily_draw: 0,
     release: largest,
     need: date("9999-12-31"),
@@ -60,10 +60,7 @@ test "no battery is offered that a plan couldn't hold" {
 test "no battery is enough if all of it is the reserve" {
   // A plan may keep more than 100% of nothing.
   share = each(10_000, 15_000)
-  expect offered(
-    Plan { ..small_battery(), capacity: 0, reserve: 0, reserve_share: share },
-    :battery,
-  ) is none
+  expect offered(Plan { ..small_battery(), capacity: 0, reserve: :share(share) }, :battery) is none
 }
 
 test "transmitting is tried after each larger number, up to 50" {

@@ -1,11 +1,12 @@
 // Reads a plan from its text, which has one setting on each line. README.md describes them.
 import time { Date }
 import ./plan { BatchSize, Plan }
+import ./reserve { Reserve }
 import ./schedule { Schedule }
 import ./schedule_line { read_schedule, read_season }
 import ./season { Season }
-import ./units { Charge, Percent, hundred_percent, one_day, percent_of }
-import ./words { Mistake, Quantity, Words, checked_charge }
+import ./units { Charge, Percent, one_day }
+import ./words { Mistake, Words, checked_charge }
 
 // `line` is none if the mistake is that a line is missing.
 pub data InvalidPlan { line: Int?, message: Text }
@@ -26,7 +27,7 @@ type Setting =
 type Draft {
   start: Date? = none,
   capacity: Charge? = none,
-  reserve: Quantity? = none,
+  reserve: Reserve? = none,
   daily_draw: Charge? = none,
   position: Charge? = none,
   transmit: (Charge, BatchSize)? = none,
@@ -69,6 +70,9 @@ pub fn parse(text: Str) -> Plan {
   claim if succeeds {
     any Draft.finish(_) returned finished { finished == result }
   }
+
+  // The battery has room for the reserve.
+  claim if succeeds { result.reserve_asked_for() <= result.capacity }
 
   // A needed date is never before the start, or outside the fetch season.
   claim if succeeds {
@@ -132,7 +136,7 @@ fn Draft.read_setting(edit self, edit words: Words, line_number: Int) {
   match setting {
     :start => set_once(edit @start, words.date(), "the start")
     :battery => set_once(edit @capacity, words.quantity([:charge]).amount, "the battery")
-    :reserve => set_once(edit @reserve, words.quantity([:charge, :percentage]), "the reserve")
+    :reserve => set_once(edit @reserve, read_reserve(edit words), "the reserve")
     :draw => @add_draw(read_daily_draw(edit words))
     :position => set_once(edit @position, words.cost(), "the cost of a position")
     :transmit => set_once(edit @transmit, read_transmit(edit words), "the cost of a transmission")
@@ -146,8 +150,8 @@ fn Draft.read_setting(edit self, edit words: Words, line_number: Int) {
 
 // This runs after every line, so that two settings that clash are reported at the later one.
 fn Draft.check_between_settings(self) {
-  if @reserve is some(reserve) and @capacity is some(capacity) {
-    _ = reserve_charge(reserve, capacity)
+  if @reserve is some(reserve) and @capacity is some(capacity) and not reserve.fits_in(capacity) {
+    fail Mistake { message: "the reserve is more than the battery holds" }
   }
 
   if @need is some(need) and @start is some(start) and need < start {
@@ -197,6 +201,26 @@ spec fn Draft.keeps(self, earlier: Draft) -> Bool {
 fn set_once<T>(edit slot: T?, take value: T, what: Str) {
   if slot is not none { fail Mistake { message: "{what} is given twice" } }
   slot = value
+}
+
+// Reads "2 Ah" or "15%".
+fn read_reserve(edit words: Words) -> Reserve {
+  // The amount is kept as it was read, and is a share just if it's a percentage.
+  claim if succeeds {
+    any Words.quantity(_, _) returned written {
+      match result {
+        :fixed(charge) => written.dimension is :charge and charge == written.amount
+        :share(share) => written.dimension is :percentage and share == written.amount
+      }
+    }
+  }
+
+  written = words.quantity([:charge, :percentage])
+  if written.dimension is :percentage {
+    :share(Percent(written.amount))
+  } else {
+    :fixed(written.amount)
+  }
 }
 
 // Reads "45 uA", "12 mA for 30 min a day" or "6 mAh a day".
@@ -278,15 +302,6 @@ fn Draft.set_cold(edit self, first: time.Month, last: time.Month, penalty: Perce
   }
 }
 
-// The least whole charge that covers the reserve as it was written.
-spec fn reserve_asked_for(reserve: Quantity, capacity: Int) -> Int {
-  if reserve.dimension is :percentage {
-    (capacity * reserve.amount).ceil_div(hundred_percent)
-  } else {
-    reserve.amount
-  }
-}
-
 spec fn Draft.is_complete(self) -> Bool {
   @start is not none
     and @daily_draw is not none
@@ -300,7 +315,7 @@ spec fn Draft.is_complete(self) -> Bool {
 spec fn Draft.has_room_for_reserve(self) -> Bool {
   reserve = @reserve else return true
   capacity = @capacity else return true
-  reserve_asked_for(reserve, capacity) <= capacity
+  reserve.asked_of(capacity) <= capacity
 }
 
 spec fn Draft.is_needed_too_early(self) -> Bool {
@@ -321,6 +336,7 @@ fn Draft.finish(self) -> Plan {
   claim if succeeds {
     @start == some(result.start)
       and @capacity == some(result.capacity)
+      and @reserve == some(result.reserve)
       and @daily_draw == some(result.daily_draw)
       and @position == some(result.position)
       and @transmit == some((result.transmission, result.batch_size))
@@ -334,23 +350,11 @@ fn Draft.finish(self) -> Plan {
     every month in 0..12 { result.cold[month] == (@cold[month] else 0) }
   }
 
-  claim if succeeds {
-    @reserve is some(reserve) and result.reserve == reserve_asked_for(reserve, result.capacity)
-  }
-
-  claim if succeeds {
-    @reserve is some(reserve) and match result.reserve_share {
-      some(share) => reserve.dimension is :percentage and share == reserve.amount
-      none => reserve.dimension is not :percentage
-    }
-  }
-
-  claim succeeds == (@is_complete() and @has_room_for_reserve())
+  claim succeeds == @is_complete()
 
   start = @start else fail missing(:start)
   capacity = @capacity else fail missing(:battery)
-  written_reserve = @reserve else fail missing(:reserve)
-  reserve = reserve_charge(written_reserve, capacity)
+  reserve = @reserve else fail missing(:reserve)
   daily_draw = @daily_draw else fail missing(:draw)
   position = @position else fail missing(:position)
   (transmission, batch_size) = @transmit else fail missing(:transmit)
@@ -363,7 +367,6 @@ fn Draft.finish(self) -> Plan {
     start,
     capacity,
     reserve,
-    reserve_share: share_in(written_reserve),
     daily_draw,
     position,
     transmission,
@@ -374,22 +377,4 @@ fn Draft.finish(self) -> Plan {
     need: @need,
     fetch: @fetch else :always,
   }
-}
-
-fn share_in(reserve: Quantity) -> Percent? {
-  if reserve.dimension is :percentage { Percent(reserve.amount) } else { none }
-}
-
-fn reserve_charge(reserve: Quantity, capacity: Charge) -> Charge {
-  charge = if share_in(reserve) is some(share) {
-    percent_of(capacity, share)
-  } else {
-    i128(reserve.amount)
-  }
-
-  if charge > capacity {
-    fail Mistake { message: "the reserve is more than the battery holds" }
-  }
-
-  Int(charge)
 }

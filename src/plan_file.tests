@@ -26,8 +26,7 @@ test "every setting is read" {
   expect parse_with("release 1 A for 3.6 s\ncold Dec to Feb 25%\ncold March 7.5 %") == Plan {
     start: date("2027-02-10"),
     capacity: 19_000 * one_mah,
-    reserve: 2850 * one_mah,
-    reserve_share: 1500,
+    reserve: :share(1500),
     daily_draw: 6 * one_mah,
     position: one_mah * 4 / 10,
     transmission: 2 * one_mah,
@@ -63,9 +62,11 @@ test "draws add up" {
 }
 
 test "the reserve is a charge, or a share of the battery" {
-  expect parse_with(each("reserve 1.9 Ah", "reserve 10 %"), "reserve").reserve == 1900 * one_mah
-  expect parse_with("reserve 1.9 Ah", "reserve").reserve_share is none
-  expect parse_with("reserve 100%", "reserve").reserve == 19_000 * one_mah
+  expect parse_with(each("reserve 1.9 Ah", "reserve 10 %"), "reserve").reserve_charge()
+    == 1900 * one_mah
+  expect parse_with("reserve 1.9 Ah", "reserve").reserve == :fixed(1900 * one_mah)
+  expect parse_with("").reserve_charge() == 2850 * one_mah
+  expect parse_with("reserve 100%", "reserve").reserve_charge() == 19_000 * one_mah
 }
 
 test "a reserve that's more than the battery is reported at the later of their lines" {
@@ -122,8 +123,8 @@ test "a needed date outside the fetch season is reported at the later of their l
 
 test "a share of the battery is taken of all of it, and rounded up" {
   plan = required_lines.join("\n").replace("19 Ah", "1.099999999999 C")
-  expect parse(plan).reserve == 165_000_000_000
-  expect parse(plan.replace("15%", "100%")).reserve == 1_099_999_999_999
+  expect parse(plan).reserve_charge() == 165_000_000_000
+  expect parse(plan.replace("15%", "100%")).reserve_charge() == 1_099_999_999_999
 }
 
 test "every schedule is kept, to the second, in order and with its line" {
@@ -186,7 +187,6 @@ test "every amount is read exactly, however it's written" (collar: Collar, style
     ..plan,
     start: calendar(collar.start),
     capacity: collar.capacity(),
-    reserve: collar.reserve_charge(),
     daily_draw: collar.daily_draw(),
     position: collar.position_load().charge(),
     transmission: collar.transmit_load().charge(),
@@ -194,6 +194,7 @@ test "every amount is read exactly, however it's written" (collar: Collar, style
     release: collar.release_load().charge(),
   }
 
+  expect plan.reserve_charge() == collar.reserve_charge()
   for month in 1..=12 { expect plan.penalty_in(month) == collar.penalty(month) }
   expect plan.schedules.map(schedule => (Int(schedule.interval), Int(schedule.starting)))
     == collar.recordings().map(recording => (recording.seconds_apart(), recording.first_second()))

@@ -96,18 +96,23 @@ fn day_cost(
   with_penalty(plan, month, recording + sending + plan.daily_draw)
 }
 
-// The collar at the end of a day. `left` goes on falling past the reserve, and below 0.
-pub data Gauge { left: i128, unsent: Int }
+// The collar at the end of a day. `left` goes on falling past the reserve, and below 0. `reserve`
+// is the plan's, which is worked out once since every day is compared with it.
+pub data Gauge { left: i128, unsent: Int, reserve: i128 }
 
 pub spec fn Gauge.is_projected(self, plan: Plan, day: Int) -> Bool {
-  @left == left_after(plan, day) and @unsent == positions_through(plan, day) % plan.batch_size
+  @left == left_after(plan, day)
+    and @unsent == positions_through(plan, day) % plan.batch_size
+    and @reserve == plan.reserve_asked_for()
 }
 
 pub fn Gauge.new(plan: Plan) -> Gauge {
   claim result.is_projected(plan, plan.start.day_number() - 1)
 
-  Gauge { left: plan.capacity, unsent: 0 }
+  Gauge { left: plan.capacity, unsent: 0, reserve: plan.reserve_charge() }
 }
+
+pub fn Gauge.is_below_reserve(self) -> Bool { @left < @reserve }
 
 // Pays for the next day, which is `date`, and returns how many transmissions it has.
 pub fn Gauge.run_day(edit self, plan: Plan, date: Date, positions: DailyCount) -> DailyCount {
@@ -132,10 +137,11 @@ pub fn Gauge.run_day(edit self, plan: Plan, date: Date, positions: DailyCount) -
 pub fn project(plan: Plan) -> List<Day> {
   spec first = plan.start.day_number()
   claim every at, day in result {
-    day.is_projected(plan, first + at) and day.left >= plan.reserve
+    day.is_projected(plan, first + at) and day.left >= plan.reserve_asked_for()
   }
 
-  claim first + result.size > calendar_end or left_after(plan, first + result.size) < plan.reserve
+  claim first + result.size > calendar_end
+    or left_after(plan, first + result.size) < plan.reserve_asked_for()
 
   var days = List<Day>(), gauge = Gauge(plan), counter = Counter()
   for number in plan.start.day_number()..calendar_end + 1 {
@@ -145,7 +151,7 @@ pub fn project(plan: Plan) -> List<Day> {
     positions = counter.positions_on(plan.schedules, plan.start, date)
     at_midnight = gauge.left
     transmissions = gauge.run_day(plan, date, positions)
-    if gauge.left < plan.reserve { break }
+    if gauge.is_below_reserve() { break }
     used = Int(at_midnight - gauge.left)
     days.push(Day { date, positions, transmissions, used, left: Int(gauge.left) })
   }

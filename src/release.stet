@@ -24,7 +24,7 @@ pub spec fn left_if_released(plan: Plan, day: Int) -> Int {
 
 // Whether a day is safe depends on the battery alone. `can_release` adds the fetch season.
 pub spec fn is_safe(plan: Plan, day: Int) -> Bool {
-  is_in_service(plan, day) and left_if_released(plan, day) >= plan.reserve
+  is_in_service(plan, day) and left_if_released(plan, day) >= plan.reserve_asked_for()
 }
 
 pub spec fn is_battery_alone_date(plan: Plan, date: Date) -> Bool {
@@ -53,7 +53,7 @@ pub proof fn battery_never_recovers(plan: Plan, day: Int, later: Int) {
 // be so from the outset, so `day` may be the one before the collar's first.
 pub proof fn no_day_is_safe_once_spent(plan: Plan, day: Int) {
   require plan.start.day_number() - 1 <= day
-  claim if left_after(plan, day) < plan.reserve {
+  claim if left_after(plan, day) < plan.reserve_asked_for() {
     every later in day..=calendar_end { not is_safe(plan, later) }
   }
 
@@ -72,7 +72,7 @@ pub fn choose(plan: Plan) -> Outcome {
       and release.left == left_if_released(plan, last)
       and release.cost == left_after(plan, last) - release.left
       and (every at, day in release.days {
-        day.is_projected(plan, first + at) and day.left >= plan.reserve
+        day.is_projected(plan, first + at) and day.left >= plan.reserve_asked_for()
       })
       and every later in last + 1..=calendar_end { not can_release(plan, later) }
   }
@@ -90,6 +90,8 @@ pub fn choose(plan: Plan) -> Outcome {
     every day in first..=calendar_end { not is_safe(plan, day) }
   }
 
+  reserve = plan.reserve_charge()
+
   // Dropping off costs more in the cold, so a safe day can follow an unsafe one. That's why this
   // works back from the end, and doesn't stop at the first day that's unsafe.
   var days = project(plan), passed_over: Date? = none
@@ -103,7 +105,7 @@ pub fn choose(plan: Plan) -> Outcome {
     }
 
     cost = with_penalty(plan, day.date.month, plan.release)
-    if cost <= day.left - plan.reserve {
+    if cost <= day.left - reserve {
       battery_alone = passed_over else day.date
       if plan.fetch.has(day.date) {
         left = day.left - Int(cost)
@@ -161,21 +163,21 @@ pub proof fn the_collar_can_be_fetched(plan: Plan, date: Date) {
 // unsafe.
 pub fn spare_on(plan: Plan, date: Date) -> i128 {
   require plan.start <= date
-  claim result == left_if_released(plan, date.day_number()) - plan.reserve
+  claim result == left_if_released(plan, date.day_number()) - plan.reserve_asked_for()
 
   spare_after(plan, run_through(plan, date), date)
 }
 
 // The same, given the collar at the end of that day.
 pub fn spare_after(plan: Plan, gauge: Gauge, date: Date) -> i128 {
-  gauge.left - with_penalty(plan, date.month, plan.release) - plan.reserve
+  gauge.left - with_penalty(plan, date.month, plan.release) - gauge.reserve
 }
 
 // The harm, put without the day-by-day rules: by a safe date, all that the collar has been asked to
 // do fits in the battery with the reserve to spare.
 pub proof fn a_safe_date_is_paid_for(plan: Plan, day: Int) {
   require is_safe(plan, day)
-  claim bare_cost_through(plan, day) + plan.release + plan.reserve <= plan.capacity
+  claim bare_cost_through(plan, day) + plan.release + plan.reserve_asked_for() <= plan.capacity
 
   nothing_is_free(plan, day)
 }

@@ -10,7 +10,7 @@ fn outcome(plan: Plan) -> (Date, Int)? {
 test "the release date may leave exactly the reserve, but no less" {
   plan = Plan { ..idle_collar("2027-03-01"), daily_draw: 100 }
   expect outcome(plan) == (date("2027-03-10"), 200)
-  expect outcome(Plan { ..plan, reserve: 201 }) == (date("2027-03-09"), 300)
+  expect outcome(Plan { ..plan, reserve: :fixed(201) }) == (date("2027-03-09"), 300)
 }
 
 test "dropping off is paid for, at its month's penalty" {
@@ -37,7 +37,7 @@ test "there may be no safe date" {
   plan = idle_collar("9999-12-01")
   expect outcome(Plan { ..plan, daily_draw: 1001 }) is none
   expect outcome(Plan { ..plan, release: 1001 }) is none
-  expect outcome(Plan { ..plan, reserve: 1201 }) is none
+  expect outcome(Plan { ..plan, reserve: :fixed(1201) }) is none
 }
 
 // The release date with this fetch season, and the date that the battery alone would allow.

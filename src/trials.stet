@@ -50,7 +50,7 @@ fn Trial.of(plan: Plan, change: Change) -> Trial? {
 }
 
 // No later date can be safe, so the trial is over.
-fn Trial.is_spent(self) -> Bool { @gauge.left < @changed.reserve }
+fn Trial.is_spent(self) -> Bool { @gauge.is_below_reserve() }
 
 // `as_planned` is the day's positions with no change to the plan.
 fn Trial.run_day(edit self, plan: Plan, date: Date, as_planned: DailyCount, edit counter: Counter) {

@@ -3,7 +3,7 @@ part of months
 
 spec fn are_projected(plan: Plan, days: [Day]) -> Bool {
   every at, day in days {
-    day.is_projected(plan, plan.start.day_number() + at) and day.left >= plan.reserve
+    day.is_projected(plan, plan.start.day_number() + at) and day.left >= plan.reserve_asked_for()
   }
 }
 

@@ -15,7 +15,7 @@ proof fn a_battery_only_adds_charge(plan: Plan, capacity: Charge, date: Date) {
 }
 
 proof fn the_use_is_the_same(plan: Plan, changed: Plan, day: Int) {
-  require changed == Plan { ..plan, capacity: changed.capacity, reserve: changed.reserve }
+  require changed == Plan { ..plan, capacity: changed.capacity }
   decreases day - plan.start.day_number() + 1
   claim positions_through(changed, day) == positions_through(plan, day)
   claim changed.capacity - left_after(changed, day) == plan.capacity - left_after(plan, day)

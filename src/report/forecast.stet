@@ -23,7 +23,7 @@ fn month_row(plan: Plan, month: Month) -> List<Text> {
     and result[3] == "{month.transmissions}"
     and result[4] == decimal.text(tenths_at_least(month.used), 1)
     and result[5] == decimal.text(tenths_at_most(month.left), 1)
-    and result[6] == decimal.text(tenths_at_most(month.left - plan.reserve), 1)
+    and result[6] == decimal.text(tenths_at_most(month.left - plan.reserve_asked_for()), 1)
 
   penalty = plan.penalty_in(month.month.month)
   [
@@ -33,7 +33,7 @@ fn month_row(plan: Plan, month: Month) -> List<Text> {
     "{month.transmissions}",
     mah_up(month.used),
     mah_down(month.left),
-    mah_down(month.left - plan.reserve),
+    mah_down(month.left - plan.reserve_charge()),
   ]
 }
 
@@ -87,7 +87,7 @@ pub fn report(plan: Plan, release: Release) -> Text {
   // It begins with the battery and the name of every schedule, and ends with the release date and
   // then every note.
   claim result.starts_with(
-    "Battery: {decimal.text(tenths_at_most(plan.capacity), 1)} mAh on {plan.start}, with a reserve of {decimal.text(tenths_at_most(plan.reserve), 1)} mAh\n".bytes
+    "Battery: {decimal.text(tenths_at_most(plan.capacity), 1)} mAh on {plan.start}, with a reserve of {decimal.text(tenths_at_most(plan.reserve_asked_for()), 1)} mAh\n".bytes
       + "Schedules counted: {plan.schedules.map(shown_name).join(", ")}\n\n".bytes
   )
   claim result.contains(
@@ -113,7 +113,7 @@ pub fn report(plan: Plan, release: Release) -> Text {
   rows = [headings] + months.map(month => month_row(plan, month))
   table_text = unicode.format_table(rows, [:left, :right, :right, :right, :right, :right, :right])
 
-  var text = "Battery: {mah_down(plan.capacity)} mAh on {plan.start}, with a reserve of {mah_down(plan.reserve)} mAh\n"
+  var text = "Battery: {mah_down(plan.capacity)} mAh on {plan.start}, with a reserve of {mah_down(plan.reserve_charge())} mAh\n"
   text.add("Schedules counted: {plan.schedules.map(shown_name).join(", ")}\n\n")
   spec table_at = text.size
   text.add("{table_text}\n")

@@ -128,7 +128,7 @@ test "no figure in a forecast is rounded in the battery's favor" {
   plan = Plan {
     ..idle_collar("2027-03-01"),
     capacity: 10 * one_mah - 1,
-    reserve: 2 * one_mah + 1,
+    reserve: :fixed(2 * one_mah + 1),
     daily_draw: 5 * one_mah + 1,
     release: one_mah + 1,
   }
