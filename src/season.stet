@@ -30,11 +30,11 @@ spec fn yearly_run(first: MonthDay, last: MonthDay, year: Int) -> Run {
   }
 }
 
-// The run that `date` is in, if any.
-spec fn Season.run_on(self, start: Date, date: Date) -> Run? {
+// The run that `date` is in, if any. `always` has no runs, since it neither begins nor ends.
+spec fn Season.run_on(self, date: Date) -> Run? {
   today = date.day_number()
   run = match self {
-    :always => Run { first: start.day_number(), last: today }
+    :always => return none
     :once(first, last) => Run { first: first.day_number(), last: last.day_number() }
     :yearly(first, last) => {
       this_year = yearly_run(first, last, date.year)
@@ -45,11 +45,15 @@ spec fn Season.run_on(self, start: Date, date: Date) -> Run? {
   if run.has(today) { run } else { none }
 }
 
-// The number of the day on which the season last began, or none if it isn't running on `date`.
-pub spec fn Season.began(self, start: Date, date: Date) -> Int? { @run_on(start, date)?.first }
+pub spec fn Season.includes(self, date: Date) -> Bool {
+  self is :always or @run_on(date) is not none
+}
 
-// The collar's first day only matters to `always`, which includes every date.
-pub spec fn Season.includes(self, date: Date) -> Bool { @began(date, date) is not none }
+// The number of the day on which the season last began, or none if it isn't running on `date`.
+// For `always`, that's `start`, the collar's first day.
+pub spec fn Season.began(self, start: Date, date: Date) -> Int? {
+  if self is :always and start <= date { start.day_number() } else { @run_on(date)?.first }
+}
 
 // A yearly season misses no day of any year's run.
 pub proof fn every_year_has_its_run(
@@ -81,18 +85,18 @@ fn MonthDay.day_of_year(self, year: Int) -> Int {
   days
 }
 
-fn yearly_days_elapsed(first: MonthDay, last: MonthDay, date: Date) -> Int? {
-  today = MonthDay { month: date.month, day: date.day }
-  has_begun = not first.is_after(today)
-  has_ended = today.is_after(last)
-  is_running = if first.is_after(last) {
-    has_begun or not has_ended
-  } else {
-    has_begun and not has_ended
-  }
+fn MonthDay.of(date: Date) -> MonthDay { MonthDay { month: date.month, day: date.day } }
 
-  if not is_running { return none }
-  if has_begun {
+fn MonthDay.is_between(self, first: MonthDay, last: MonthDay) -> Bool {
+  has_begun = not first.is_after(self)
+  has_ended = @is_after(last)
+  if first.is_after(last) { has_begun or not has_ended } else { has_begun and not has_ended }
+}
+
+fn yearly_days_elapsed(first: MonthDay, last: MonthDay, date: Date) -> Int? {
+  today = MonthDay.of(date)
+  if not today.is_between(first, last) { return none }
+  if not first.is_after(today) {
     return today.day_of_year(date.year) - first.day_of_year(date.year)
   }
 
@@ -119,7 +123,11 @@ pub fn Season.days_elapsed(self, start: Date, date: Date) -> Int? {
 pub fn Season.has(self, date: Date) -> Bool {
   claim result == @includes(date)
 
-  @days_elapsed(date, date) is not none
+  match self {
+    :always => true
+    :once(first, last) => first <= date <= last
+    :yearly(first, last) => MonthDay.of(date).is_between(first, last)
+  }
 }
 
 // How a study loses days because the collar isn't on the wolf then.
@@ -136,7 +144,7 @@ pub spec fn Season.suffers(self, loss: Loss, start: Date, drop_off: Date) -> Boo
       if start <= day < first { not @includes(day) }
     }
     :cut_short(last) =>
-      drop_off < last and @run_on(start, drop_off) is some(run) and run.last == last.day_number()
+      drop_off < last and @run_on(drop_off) is some(run) and run.last == last.day_number()
   }
 }
 
@@ -164,32 +172,41 @@ fn Season.first_day_from(self, start: Date) -> Date? {
     if start <= day and @includes(day) { result is some(found) and found <= day }
   }
 
-  if @has(start) { return start }
   match self {
     :always => start
-    :once(first, last) => if start < first <= last { first } else { none }
-    :yearly(first, last) => {
-      // A season of Feb 29 alone has no days in most years.
-      for year in start.year..10_000 {
-        invariant every day: Date {
-          if start <= day and day.year < year { not @includes(day) }
-        }
-
-        begins = first.beginning_in(year)
-        prove every day: Date {
-          if start <= day and day.year == year and @includes(day) {
-            start < begins <= day and @includes(begins)
-          }
-        } by {
-          a_run_has_no_gaps(first, last, start, day)
-        }
-
-        if start < begins and @has(begins) { return begins }
-      }
-
-      none
-    }
+    :once(first, last) => if max(start, first) <= last { max(start, first) } else { none }
+    :yearly(first, last) => if @has(start) { start } else { next_beginning(first, last, start) }
   }
+}
+
+// The same, for a yearly season that isn't running on `start`.
+fn next_beginning(first: MonthDay, last: MonthDay, start: Date) -> Date? {
+  spec yearly = Season.yearly(first, last)
+  proved require not yearly.includes(start)
+  claim if result is some(found) { start <= found and yearly.includes(found) }
+  claim every day: Date {
+    if start <= day and yearly.includes(day) { result is some(found) and found <= day }
+  }
+
+  // A season of Feb 29 alone has no days in most years.
+  for year in start.year..10_000 {
+    invariant every day: Date {
+      if start <= day and day.year < year { not yearly.includes(day) }
+    }
+
+    begins = first.beginning_in(year)
+    prove every day: Date {
+      if start <= day and day.year == year and yearly.includes(day) {
+        start < begins <= day and yearly.includes(begins)
+      }
+    } by {
+      a_run_has_no_gaps(first, last, start, day)
+    }
+
+    if start < begins and Season.yearly(first, last).has(begins) { return begins }
+  }
+
+  none
 }
 
 // A season that isn't running at the start can only come to run on `day` by beginning in its year,
@@ -217,20 +234,18 @@ fn MonthDay.beginning_in(self, year: time.Year) -> Date {
 
 // The last day of the run that `date` is in, if it's in one that ends within the calendar.
 fn Season.end_of_run(self, date: Date) -> Date? {
-  claim if result is some(last) {
-    @run_on(date, date) is some(run) and run.last == last.day_number()
-  }
+  claim if result is some(last) { @run_on(date) is some(run) and run.last == last.day_number() }
 
   claim every last: Date {
-    if @run_on(date, date) is some(run) and run.last == last.day_number() { result == last }
+    if @run_on(date) is some(run) and run.last == last.day_number() { result == last }
   }
 
   if not @has(date) { return none }
   match self {
-    :always => date
+    :always => none
     :once(_, last) => last
     :yearly(_, last) => {
-      ends_next_year = MonthDay { month: date.month, day: date.day }.is_after(last)
+      ends_next_year = MonthDay.of(date).is_after(last)
       (try Date.of(date.year + Int(ends_next_year), last.month, 1)).with_day(last.day)
     }
   }
