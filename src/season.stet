@@ -10,7 +10,7 @@ pub type Season = always | once(first: Date, last: Date) | yearly(first: MonthDa
 
 // The spec functions say what a season means. They lay each run of it on the line of day numbers,
 // where the code compares months and days, and adds up the months' lengths.
-spec data Run { first: Int, last: Int }
+pub spec data Run { first: Int, last: Int }
 
 spec fn Run.has(self, day: Int) -> Bool { @first <= day <= @last }
 
@@ -31,7 +31,7 @@ spec fn yearly_run(first: MonthDay, last: MonthDay, year: Int) -> Run {
 }
 
 // The run that `date` is in, if any. `always` has no runs, since it neither begins nor ends.
-spec fn Season.run_on(self, date: Date) -> Run? {
+pub spec fn Season.run_on(self, date: Date) -> Run? {
   today = date.day_number()
   run = match self {
     :always => return none
@@ -130,43 +130,8 @@ pub fn Season.has(self, date: Date) -> Bool {
   }
 }
 
-// How a study loses days because the collar isn't on the wolf then.
-pub type Loss =
-  | ended(last: Date)      // its single period is over before the collar starts
-  | missed(first: Date)    // it doesn't run until after the collar drops off
-  | cut_short(last: Date)  // the collar drops off partway through a run
-
-// Whether that's true of a collar whose days are from `start` to `drop_off`.
-pub spec fn Season.suffers(self, loss: Loss, start: Date, drop_off: Date) -> Bool {
-  match loss {
-    :ended(last) => self is :once(_, written) and written == last and last < start
-    :missed(first) => drop_off < first and @includes(first) and every day: Date {
-      if start <= day < first { not @includes(day) }
-    }
-    :cut_short(last) =>
-      drop_off < last and @run_on(drop_off) is some(run) and run.last == last.day_number()
-  }
-}
-
-// Returns none if nothing is lost, or if the loss's date would be past the end of the calendar.
-pub fn Season.loss(self, start: Date, drop_off: Date) -> Loss? {
-  require start <= drop_off
-
-  // What's returned is true, and nothing that's true is left out.
-  claim if result is some(loss) { @suffers(loss, start, drop_off) }
-  claim every loss: Loss {
-    if @suffers(loss, start, drop_off) { result == loss }
-  }
-
-  if self is :once(_, last) and last < start { return :ended(last) }
-  first = try @first_day_from(start)
-  if first > drop_off { return :missed(first) }
-  last = try @end_of_run(drop_off)
-  if last > drop_off { :cut_short(last) } else { none }
-}
-
 // The first day from `start` on which the season runs, if the calendar has one.
-fn Season.first_day_from(self, start: Date) -> Date? {
+pub fn Season.first_day_from(self, start: Date) -> Date? {
   claim if result is some(found) { start <= found and @includes(found) }
   claim every day: Date {
     if start <= day and @includes(day) { result is some(found) and found <= day }
@@ -233,7 +198,7 @@ fn MonthDay.beginning_in(self, year: time.Year) -> Date {
 }
 
 // The last day of the run that `date` is in, if it's in one that ends within the calendar.
-fn Season.end_of_run(self, date: Date) -> Date? {
+pub fn Season.end_of_run(self, date: Date) -> Date? {
   claim if result is some(last) { @run_on(date) is some(run) and run.last == last.day_number() }
 
   claim every last: Date {

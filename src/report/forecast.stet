@@ -1,12 +1,12 @@
 // Writes the forecast: the table of months, the totals, the release date and its notes.
 import decimal
 import unicode
+import ../loss { Loss, find_loss }
 import ../months { Month, by_month }
 import ../plan { Plan }
 import ../projection { calendar_end }
 import ../release { Release }
 import ../schedule { Schedule }
-import ../season { Loss }
 import ./wording {
   add_notes, mah_down, mah_up, note_lines, shown_name, tenths_at_least, tenths_at_most,
 }
@@ -51,14 +51,16 @@ fn study_note(schedule: Schedule, loss: Loss) -> Text {
 fn notes(plan: Plan, release: Release) -> List<Text> {
   // Every loss gets its note, and no other schedule gets one.
   claim every schedule in plan.schedules {
-    if schedule.season.loss(plan.start, release.date) is some(loss) {
+    if find_loss(schedule.season, plan.start, release.date) is some(loss) {
       result.has(study_note(schedule, loss))
     }
   }
 
   claim result.size
     == Int(release.date != release.battery_alone)
-      + plan.schedules.count(schedule => schedule.season.loss(plan.start, release.date) is not none)
+      + plan.schedules.count(
+        schedule => find_loss(schedule.season, plan.start, release.date) is not none
+      )
       + if release.date.day_number() == calendar_end { 1 } else { 0 }
 
   // If the date moved, the first note gives the date that it moved from.
@@ -67,7 +69,7 @@ fn notes(plan: Plan, release: Release) -> List<Text> {
   }
 
   var found = plan.schedules.filter_map(
-    schedule => study_note(schedule, try schedule.season.loss(plan.start, release.date))
+    schedule => study_note(schedule, try find_loss(schedule.season, plan.start, release.date))
   )
   if release.date != release.battery_alone {
     found.insert(

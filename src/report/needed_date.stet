@@ -1,10 +1,10 @@
 // Writes the verdict on a needed date, the changes that would reach it, and its notes.
 import decimal
 import ../change { Change, Subject }
+import ../loss { Loss, find_loss }
 import ../need { Remedy, Verdict }
 import ../plan { Plan }
 import ../schedule { Schedule }
-import ../season { Loss }
 import ./wording {
   add_notes, mah_down, mah_up, note_lines, shown_name, tenths_at_least, tenths_at_most,
 }
@@ -94,11 +94,11 @@ fn notes(plan: Plan, verdict: Verdict) -> List<Text> {
   // studies, in the plan's order.
   claim result
     == transmit_warning(verdict) + plan.schedules.filter_map(
-      schedule => study_note(schedule, try schedule.season.loss(plan.start, verdict.date))
+      schedule => study_note(schedule, try find_loss(schedule.season, plan.start, verdict.date))
     )
 
   var found = plan.schedules.filter_map(
-    schedule => study_note(schedule, try schedule.season.loss(plan.start, verdict.date))
+    schedule => study_note(schedule, try find_loss(schedule.season, plan.start, verdict.date))
   )
   if verdict.remedies.any(remedy => remedy.subject is :transmit and remedy.offer is not none) {
     found.insert(0, "the transmit row assumes that a longer message costs no more")
