@@ -3,8 +3,9 @@ import time { Date }
 import ./plan { BatchSize, Plan }
 import ./reserve { Reserve }
 import ./schedule { Schedule }
-import ./schedule_line { read_schedule, read_season }
+import ./schedule_line { read_schedule }
 import ./season { Season }
+import ./season_phrase { read_season }
 import ./units { Charge, Percent, one_day }
 import ./words { Mistake, Words, checked_charge }
 

@@ -5,6 +5,9 @@ import time { Date }
 // a season that begins on it begins with the next month, and one that ends on it ends with its own.
 pub data MonthDay { month: time.Month, day: time.Day }
 
+// So a season that ends on this day ends with its month, however long that is in any year.
+pub const end_of_any_month = 31
+
 // Both ends are included. A yearly season whose last day is before its first runs over New Year.
 pub type Season = always | once(first: Date, last: Date) | yearly(first: MonthDay, last: MonthDay)
 
