@@ -116,13 +116,15 @@ fn main() -> u8 {
   }
 
   // Any other plan ends as its outcome calls for.
-  claim release.choose never called or any release.choose(plan) returned outcome {
-    match outcome {
-      :found(_) => ends_with_a_forecast(plan, result)
-      :out_of_season(battery_alone) => ends_out_of_season(plan, battery_alone, result)
-      :never_safe => ends_with_no_report(result)
+  claim not release.choose returned :found(_)
+    or any release.choose(plan) returned :found(_) { ends_with_a_forecast(plan, result) }
+
+  claim not release.choose returned :out_of_season(_)
+    or any release.choose(plan) returned :out_of_season(battery_alone) {
+      ends_out_of_season(plan, battery_alone, result)
     }
-  }
+
+  claim if release.choose returned :never_safe { ends_with_no_report(result) }
 
   // Nothing else exits with 0, 1 or 4, except that --help exits with 0.
   claim if result is 0 | 1 | 4 {
@@ -189,6 +191,8 @@ fn out_of_season_message(battery_alone: Date) -> Text {
 
 // With nothing to print, no output can be lost.
 fn print(text: Str) {
+  claim if succeeds { io.printed() == some(text.bytes) } else { not text.is_empty() }
+
   if not text.is_empty() { io.with_stdout(add => add(text)) }
 }
 

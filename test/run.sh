@@ -41,4 +41,7 @@ if [ -w /dev/full ]; then
   expect_exit 3 sh -c '"$PROGRAM" out_of_reach > /dev/full'
   expect_text err 'the battery alone would allow 2027-03-06'
   expect_text err 'the output is incomplete'
+
+  # With no needed date there's nothing to print, so nothing is lost.
+  grep -v '^need' out_of_reach | expect_exit 1 sh -c '"$PROGRAM" - > /dev/full'
 fi
