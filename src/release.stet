@@ -57,6 +57,7 @@ pub proof fn no_day_is_safe_once_spent(plan: Plan, day: Int) {
     every later in day..=calendar_end { not is_safe(plan, later) }
   }
 
+  // The charge only falls from then on.
   prove every later in day..=calendar_end { left_after(plan, later) <= left_after(plan, day) } by {
     battery_never_recovers(plan, day, later)
   }

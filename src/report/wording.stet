@@ -19,11 +19,7 @@ pub fn shown_name(schedule: Schedule) -> Text { printf.replace_control_chars(sch
 pub fn add_notes(edit text: Text, notes: [Text]) {
   claim text == (old text).bytes + note_lines(notes)
 
-  for done, note in notes {
-    invariant text == (old text).bytes + note_lines(notes[..done])
-
-    text.add("Note: {note}\n")
-  }
+  for note in notes { text.add("Note: {note}\n") }
 }
 
 pub spec fn note_lines(notes: [Text]) -> [u8] { notes.flat_map(note => "Note: {note}\n".bytes) }
