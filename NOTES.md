@@ -33,6 +33,7 @@ None.
 ### What's charged
 - The `draw` lines are charged all the time, so a position's or a transmission's cost comes on top of them.
 - The count toward a transmission starts at 0. A transmission is charged on the day of the position that sets it off, and positions that are unsent at release cost no last one.
+- A cost with its cold penalty is rounded up to a picocoulomb, and so is a reserve that's a percentage.
 - The drop-off pays its month's cold penalty, so a costly one may fit on Apr 1 but not on Mar 31. There's no warning that an earlier day is unsafe, as `need` checks any one date. A date that moves into the fetch season passes over the season's unsafe days, back to an earlier year if need be.
 
 ### What's printed
