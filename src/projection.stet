@@ -96,23 +96,18 @@ fn day_cost(
   with_penalty(plan, month, recording + sending + plan.daily_draw)
 }
 
-// The collar at the end of a day. `left` goes on falling past the reserve, and below 0. `reserve`
-// is the plan's, which is worked out once since every day is compared with it.
-pub data Gauge { left: i128, unsent: Int, reserve: i128 }
+// The collar at the end of a day. `left` goes on falling past the reserve, and below 0.
+pub data Gauge { left: i128, unsent: Int }
 
 pub spec fn Gauge.is_projected(self, plan: Plan, day: Int) -> Bool {
-  @left == left_after(plan, day)
-    and @unsent == positions_through(plan, day) % plan.batch_size
-    and @reserve == plan.reserve_asked_for()
+  @left == left_after(plan, day) and @unsent == positions_through(plan, day) % plan.batch_size
 }
 
 pub fn Gauge.new(plan: Plan) -> Gauge {
   claim result.is_projected(plan, plan.start.day_number() - 1)
 
-  Gauge { left: plan.capacity, unsent: 0, reserve: plan.reserve_charge() }
+  Gauge { left: plan.capacity, unsent: 0 }
 }
-
-pub fn Gauge.is_below_reserve(self) -> Bool { @left < @reserve }
 
 // Pays for the next day, which is `date`, and returns how many transmissions it has.
 pub fn Gauge.run_day(edit self, plan: Plan, date: Date, positions: DailyCount) -> DailyCount {
@@ -143,6 +138,8 @@ pub fn project(plan: Plan) -> List<Day> {
   claim first + result.size > calendar_end
     or left_after(plan, first + result.size) < plan.reserve_asked_for()
 
+  // No day can end with a reserve that's too large to be a Charge.
+  reserve = Charge.of(plan.reserve_charge()) else return []
   var days = List<Day>(), gauge = Gauge(plan), counter = Counter()
   for number in plan.start.day_number()..calendar_end + 1 {
     invariant days.size == number - first and gauge.is_projected(plan, number - 1)
@@ -151,7 +148,7 @@ pub fn project(plan: Plan) -> List<Day> {
     positions = counter.positions_on(plan.schedules, plan.start, date)
     at_midnight = gauge.left
     transmissions = gauge.run_day(plan, date, positions)
-    if gauge.is_below_reserve() { break }
+    if gauge.left < reserve { break }
     used = Int(at_midnight - gauge.left)
     days.push(Day { date, positions, transmissions, used, left: Int(gauge.left) })
   }

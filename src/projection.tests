@@ -67,4 +67,6 @@ test "the largest costs don't overflow" {
   }
 
   expect project(plan).is_empty()
+  expect project(Plan { ..idle_collar("2027-03-01"), capacity: most, reserve: :share(10_001) })
+    .is_empty()
 }

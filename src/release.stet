@@ -166,12 +166,12 @@ pub fn spare_on(plan: Plan, date: Date) -> i128 {
   require plan.start <= date
   claim result == left_if_released(plan, date.day_number()) - plan.reserve_asked_for()
 
-  spare_after(plan, run_through(plan, date), date)
+  left_after_drop_off(plan, run_through(plan, date), date) - plan.reserve_charge()
 }
 
-// The same, given the collar at the end of that day.
-pub fn spare_after(plan: Plan, gauge: Gauge, date: Date) -> i128 {
-  gauge.left - with_penalty(plan, date.month, plan.release) - gauge.reserve
+// The charge that's left after dropping off, given the collar at the end of that day.
+pub fn left_after_drop_off(plan: Plan, gauge: Gauge, date: Date) -> i128 {
+  gauge.left - with_penalty(plan, date.month, plan.release)
 }
 
 // The harm, put without the day-by-day rules: by a safe date, all that the collar has been asked to

@@ -4,7 +4,9 @@ import time { Date }
 import ./change { Change }
 import ./plan { Plan }
 import ./projection { Gauge, calendar_end, is_in_service }
-import ./release { can_release, is_release_date, is_safe, no_day_is_safe_once_spent, spare_after }
+import ./release {
+  can_release, is_release_date, is_safe, left_after_drop_off, no_day_is_safe_once_spent,
+}
 import ./schedule { Counter, DailyCount, instants_asked_for }
 
 // `latest` is the changed plan's latest safe release date, which is in the fetch season.
@@ -21,15 +23,17 @@ pub spec fn Offer.is_kept(self, plan: Plan, need: Date) -> Bool {
     and is_release_date(changed, @latest)
 }
 
-// `changed` is the plan with the change written in, and `latest` is its latest safe date in the
-// fetch season so far. In this module, `plan` is always the plan as it was written.
-type Trial { change: Change, changed: Plan, gauge: Gauge, latest: Date? = none }
+// `changed` is the plan with the change written in. `reserve` is its reserve's charge, which is
+// worked out just once, and `latest` is its latest safe date in the fetch season so far. In this
+// module, `plan` is always the plan as it was written.
+type Trial { change: Change, changed: Plan, reserve: i128, gauge: Gauge, latest: Date? = none }
 
 // Whether it has run to the end of that day, or stopped before then with no safe date to come.
 spec fn Trial.has_run_through(self, plan: Plan, day: Int) -> Bool {
   passed_from = if @latest is some(date) { date.day_number() + 1 } else { plan.start.day_number() }
   passed_to = if @is_spent() { calendar_end } else { day }
   @change.applied_to(plan) == some(@changed)
+    and @reserve == @changed.reserve_asked_for()
     and @changed.start == plan.start
     and @changed.fetch == plan.fetch
     and (@is_spent() or @gauge.is_projected(@changed, day))
@@ -46,11 +50,11 @@ fn Trial.of(plan: Plan, change: Change) -> Trial? {
 
   changed = try change.applied_to(plan)
   proof no_day_is_safe_once_spent(changed, plan.start.day_number() - 1)
-  Trial { change, changed, gauge: Gauge(changed) }
+  Trial { change, changed, reserve: changed.reserve_charge(), gauge: Gauge(changed) }
 }
 
 // No later date can be safe, so the trial is over.
-fn Trial.is_spent(self) -> Bool { @gauge.is_below_reserve() }
+fn Trial.is_spent(self) -> Bool { @gauge.left < @reserve }
 
 // `as_planned` is the day's positions with no change to the plan.
 fn Trial.run_day(edit self, plan: Plan, date: Date, as_planned: DailyCount, edit counter: Counter) {
@@ -67,7 +71,10 @@ fn Trial.run_day(edit self, plan: Plan, date: Date, as_planned: DailyCount, edit
   }
 
   _ = @gauge.run_day(@changed, date, positions)
-  if spare_after(@changed, @gauge, date) >= 0 and plan.fetch.has(date) { @latest = date }
+  if left_after_drop_off(@changed, @gauge, date) >= @reserve and plan.fetch.has(date) {
+    @latest = date
+  }
+
   proof no_day_is_safe_once_spent(@changed, day)
 }
 
